@@ -1,0 +1,90 @@
+// The bag and the rules that it keeps. The physics only proposes where the cover and the beads go
+// next. A Bag decides whether they may, and the page draws nothing but what it has accepted.
+import ./outline { edge_length, encloses }
+import ./vector { Vector }
+
+// The cover is a loop of knots, and no link between two of them is ever longer than this.
+pub const link_limit = 10.0
+
+pub data Bead { position: Vector, is_inside: Bool }
+
+pub type Bag {
+  pub readonly cover: List<Vector>,
+  pub readonly beads: List<Bead>,
+  pub readonly starting_count: Int,
+  pub readonly is_zipped: Bool = true,
+  was_ever_opened: Bool = false,
+}
+  // The cover never stretches beyond its limit.
+  claim every link in 0..@cover.size { edge_length(@cover, link) <= link_limit }
+  // A bead counts as inside exactly when the cover surrounds it.
+  claim every bead in @beads { bead.is_inside == encloses(@cover, bead.position) }
+  // Every bead stays inside until the zipper is opened.
+  claim @was_ever_opened or (@is_zipped and every bead in @beads { bead.is_inside })
+  // No bead is ever made or lost.
+  claim @beads.size == @starting_count
+
+// Gives none if the cover is overstretched, or if it leaves a bead out.
+pub fn Bag.sewn(cover: [Vector], beads: [Vector]) -> Bag? {
+  claim if result is some(bag) { bag.is_zipped and bag.inside_count() == beads.size }
+
+  if is_overstretched(cover) or not beads.all(bead => encloses(cover, bead)) { return none }
+  Bag {
+    cover,
+    beads: beads.map(position => Bead { position, is_inside: true }),
+    starting_count: beads.size,
+  }
+}
+
+pub fn Bag.inside_count(self) -> Int { @beads.count(bead => bead.is_inside) }
+
+pub fn Bag.spilled_count(self) -> Int {
+  claim @inside_count() + result == @starting_count
+  claim @was_ever_opened or result == 0
+
+  @beads.count(bead => not bead.is_inside)
+}
+
+pub fn Bag.set_zipped(edit self, is_zipped: Bool) {
+  claim @is_zipped == is_zipped
+  claim identical(@beads, old @beads) and identical(@cover, old @cover)
+
+  @is_zipped = is_zipped
+  if not is_zipped { @was_ever_opened = true }
+}
+
+// Moves the cover and the beads, unless that would break a rule. Returns whether they moved.
+pub fn Bag.move_to(edit self, cover: [Vector], beads: [Vector]) -> Bool {
+  require cover.size == @cover.size, beads.size == @beads.size
+
+  spec keeps_limit = every link in 0..cover.size { edge_length(cover, link) <= link_limit }
+  spec keeps_sides = every i, bead in old @beads { encloses(cover, beads[i]) == bead.is_inside }
+  claim result == (keeps_limit and (keeps_sides or not old @is_zipped))
+  claim if not result { identical(self, old self) }
+  claim if result { identical(@cover, cover) }
+  claim if result {
+    every i, bead in @beads { identical(bead.position, beads[i]) }
+  }
+
+  claim @starting_count == old @starting_count and @is_zipped == old @is_zipped
+
+  // Nothing gets in or out of a zipped bag, even one that has been open before.
+  claim if @is_zipped {
+    every i, bead in old @beads { @beads[i].is_inside == bead.is_inside }
+  }
+
+  if is_overstretched(cover) { return false }
+  moved = beads.map(position => Bead { position, is_inside: encloses(cover, position) })
+  if @is_zipped and moved.size.any_below(i => moved[i].is_inside != @beads[i].is_inside) {
+    return false
+  }
+
+  @cover = cover
+  @beads = moved
+  true
+}
+
+// A length that isn't a number counts as too long.
+fn is_overstretched(cover: [Vector]) -> Bool {
+  not cover.size.all_below(link => edge_length(cover, link) <= link_limit)
+}

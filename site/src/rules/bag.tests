@@ -1,0 +1,43 @@
+import ./vector { at }
+
+fn square(side: F64) -> List<Vector> {
+  [at(0.0, 0.0), at(side, 0.0), at(side, side), at(0.0, side)]
+}
+
+fn bag_of_two() -> Bag {
+  Bag.sewn(square(8.0), [at(2.0, 2.0), at(6.0, 6.0)]) else panic("both beads fit")
+}
+
+expect Bag.sewn(square(8.0), [at(9.0, 2.0)]) is none
+expect Bag.sewn(square(10.5), [at(2.0, 2.0)]) is none
+
+test "the cover stretches to its limit, and no further" {
+  var bag = bag_of_two()
+  beads = [at(2.0, 2.0), at(6.0, 6.0)]
+  expect bag.move_to(square(10.0), beads)
+  expect not bag.move_to(square(10.001), beads)
+  expect not bag.move_to(square(F64.nan()), beads)
+  expect bag.cover == square(10.0)
+}
+
+test "a zipped bag lets no bead out, whether the bead or the cover moves" {
+  var bag = bag_of_two()
+  expect not bag.move_to(square(8.0), [at(2.0, 2.0), at(9.0, 6.0)])
+  expect not bag.move_to(square(5.0), [at(2.0, 2.0), at(6.0, 6.0)])
+  expect bag == bag_of_two()
+}
+
+test "a spilled bead can go back in only while the zipper is open" {
+  var bag = bag_of_two()
+  (spilled, returned) = ([at(2.0, 2.0), at(9.0, 6.0)], [at(2.0, 2.0), at(7.0, 6.0)])
+  bag.set_zipped(false)
+  expect bag.move_to(square(8.0), spilled)
+  expect (bag.inside_count(), bag.spilled_count()) == (1, 1)
+
+  bag.set_zipped(true)
+  expect not bag.move_to(square(8.0), returned)
+
+  bag.set_zipped(false)
+  expect bag.move_to(square(8.0), returned)
+  expect (bag.inside_count(), bag.spilled_count()) == (2, 0)
+}
