@@ -1,0 +1,111 @@
+// A contact is a body and something so near it that the two may touch.
+import ../rules/forces { Grip, Meeting, Surface }
+import ../rules/vector { Vector }
+import ./body { Body, Kind }
+import ./shapes { Wall }
+
+pub type Partner = body(Int) | wall(Int)
+
+// The two touch when their centers are within `reach` of each other.
+pub data Contact { body: Int, partner: Partner, reach: F64, surface: Surface, grip: Grip = Grip {} }
+
+// Cloth slides freely over cloth, so that a folded cover adds no stiffness of its own.
+table surface_of_kinds(first: Kind, second: Kind) -> Surface {
+  :knot | :knot => Surface { friction: 0.0, hardness: 0.5, deadness: 0.5 }
+  :fist | _     => Surface { friction: 0.2 }
+  :knot | _     => Surface { friction: 0.5 }
+  _     | :knot => Surface { friction: 0.5 }
+  _     | _     => Surface { friction: 0.55, rolling: 0.25 }
+}
+
+pub fn surface_between(first: Body, second: Body) -> Surface {
+  lighter = min(first.mass, second.mass)
+  if lighter > 1.0 { heavy_surface(lighter) } else { surface_of_kinds(first.kind, second.kind) }
+}
+
+pub fn surface_on_wall(body: Body) -> Surface {
+  match body.kind {
+    :knot => Surface { friction: 0.35 }
+    :bead => Surface { friction: 0.5, rolling: 0.08 }
+    else => heavy_surface(body.mass)
+  }
+}
+
+// Heavy things land with a thud, and don't roll for long.
+fn heavy_surface(mass: F64) -> Surface {
+  Surface { friction: 0.4, rolling: 0.04, hardness: mass / 6.0, deadness: mass * 2.0 }
+}
+
+// Adds this contact's forces to the bodies that it joins.
+pub fn Contact.act(edit self, edit bodies: [Body], walls: [Wall]) {
+  match @partner {
+    :body(other) => {
+      reaction = @press(edit bodies[@body], side_of(bodies[other])) else return
+      bodies[other].force += reaction.force
+      bodies[other].torque += reaction.torque
+    }
+    :wall(wall) => {
+      core = walls[wall].core_near(bodies[@body].position)
+      _ = @press(edit bodies[@body], Side { position: core, radius: walls[wall].rounding })
+    }
+  }
+}
+
+// What a contact needs to know of its partner.
+data Side {
+  position: Vector,
+  radius: F64,
+  velocity: Vector = Vector {},
+  spin: F64 = 0.0,
+  is_knot: Bool = false,
+}
+
+data Reaction { force: Vector, torque: F64 }
+
+fn side_of(body: Body) -> Side {
+  Side {
+    position: body.position,
+    radius: body.radius,
+    velocity: body.velocity,
+    spin: body.spin,
+    is_knot: body.kind == :knot,
+  }
+}
+
+// Pushes on the body, and returns the equal and opposite push on its partner if they touch.
+fn Contact.press(edit self, edit body: Body, other: Side) -> Reaction? {
+  offset = other.position - body.position
+  if not 0.0 < offset.dot(offset) < @reach * @reach {
+    @grip = Grip {}
+    return none
+  }
+
+  distance = offset.length()
+  normal = offset / distance
+  tangent = normal.turned()
+
+  // A knot can't spin, so its grip acts at its own center. Anywhere else, it would resist a turn of
+  // the whole bag.
+  arm = if body.kind == :knot {
+    0.0
+  } else if other.is_knot {
+    distance
+  } else {
+    distance * body.radius / (body.radius + other.radius)
+  }
+
+  other_arm = distance - arm
+  approach = body.velocity - other.velocity
+  meeting = Meeting {
+    overlap: @reach - distance,
+    closing: approach.dot(normal),
+    sliding: approach.dot(tangent) + body.spin * arm + other.spin * other_arm,
+    rolling: (body.spin - other.spin) * arm,
+  }
+
+  @grip = @grip.after(meeting, @surface)
+  force = normal * @grip.push + tangent * @grip.slide_force
+  body.force -= force
+  body.torque -= (@grip.slide_force + @grip.roll_force) * arm
+  Reaction { force, torque: @grip.roll_force * arm - @grip.slide_force * other_arm }
+}
