@@ -1,0 +1,61 @@
+// A room with the bag in it.
+import ../rules/bag { Bag }
+import ../rules/vector { Vector }
+import ./body { Body }
+import ./cover
+import ./neighbors { Neighbors }
+import ./sewing
+import ./shapes { Wall }
+
+pub const ticks_a_second = 60
+const steps_a_tick = 40
+
+pub type World {
+  pub readonly bag: Bag,
+  pub readonly walls: List<Wall>,
+  // The knots come first, and then the beads.
+  bodies: List<Body>,
+  neighbors: Neighbors = Neighbors(),
+  // How many ticks the bag has refused, because they would have broken a rule.
+  pub readonly refusals: Int = 0,
+}
+
+pub fn World.new(walls: [Wall], bag_at: Vector, bead_count: Int) -> World {
+  sewing.Pattern { knots, beads } = sewing.pattern(bag_at, bead_count)
+  bag = Bag.sewn(positions(knots), positions(beads)) else panic("a new cover fits its beads")
+  World { bag, walls, bodies: knots + beads }
+}
+
+fn positions(bodies: [Body]) -> List<Vector> { bodies.map(it => it.position) }
+
+fn World.first_bead(self) -> Int { @bag.cover.size }
+fn World.after_beads(self) -> Int { @bag.cover.size + @bag.beads.size }
+
+pub fn World.tick(edit self) {
+  before = copy @bodies
+  for _ in 0..steps_a_tick { @step() }
+
+  knots = positions(@bodies[..@first_bead()])
+  beads = positions(@bodies[@first_bead()..@after_beads()])
+  if not @bag.move_to(knots, beads) {
+    // Everything stops dead where it was, as it would against a cover that can't give any more.
+    @bodies = before.map(it => Body { ..it, velocity: Vector {}, spin: 0.0 })
+    @refusals += 1
+  }
+}
+
+fn World.step(edit self) {
+  if @neighbors.is_stale(@bodies) { @find_contacts() }
+  for edit contact in @neighbors.contacts { contact.act(edit @bodies, @walls) }
+  knot_count = @first_bead()
+  cover.pull_links(edit @bodies[..knot_count])
+  for edit it in @bodies { it.step() }
+}
+
+fn World.find_contacts(edit self) {
+  knot_count = @first_bead()
+  @neighbors.refresh(@bodies, @walls, (later, earlier) => {
+    reach = @bodies[later].radius + @bodies[earlier].radius
+    if later < knot_count { cover.knot_reach(later, earlier, knot_count, reach) } else { reach }
+  })
+}
