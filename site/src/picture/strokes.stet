@@ -1,0 +1,45 @@
+// Shapes that the other pictures are built from.
+import browser
+import math { tau }
+import ../physics/shapes { Area }
+import ../rules/vector { Vector }
+
+pub type Pen = CanvasRenderingContext2D
+
+pub const ink = "#3a2a26"
+
+pub fn fill_box(pen: Pen, box: Area, color: Str, rounding: F64 = 0.0) {
+  pen.begin_path()
+  pen.round_rect(box.left, box.top, box.width(), box.height(), rounding)
+  pen.fill_style = color
+  pen.fill()
+}
+
+pub fn add_circle(pen: Pen, center: Vector, radius: F64) {
+  pen.move_to(center.x + radius, center.y)
+  pen.arc(center.x, center.y, radius, 0, tau)
+}
+
+// Adds a closed curve that's drawn toward each point in turn.
+pub fn add_smooth_loop(pen: Pen, points: [Vector]) {
+  last = points.last() else return
+  start = (last + points[0]) / 2.0
+  pen.move_to(start.x, start.y)
+  for i, point in points {
+    end = (point + points[(i + 1) % points.size]) / 2.0
+    pen.quadratic_curve_to(point.x, point.y, end.x, end.y)
+  }
+
+  pen.close_path()
+}
+
+pub fn stroke_with(pen: Pen, color: Str, width: F64) {
+  pen.stroke_style = color
+  pen.line_width = width
+  pen.stroke()
+}
+
+pub fn fill_with(pen: Pen, color: Str) {
+  pen.fill_style = color
+  pen.fill()
+}
