@@ -1,13 +1,29 @@
-import test_tabs { css, open_tab, wait }
+import test_tabs { BrowserTab, TestColor, css, open_tab, wait }
 
-test "the sofa drops from the air to the floor" with test_tabs {
+with test_tabs
+
+// The tests name places in the picture's own units, whatever size it's shown at.
+fn scale_of(tab: BrowserTab) -> F64 { tab.bounding_box(css("canvas")).width / 1200.0 }
+
+fn point(tab: BrowserTab, x: F64, y: F64) {
+  tab.point_at(css("canvas"), x * scale_of(tab), y * scale_of(tab))
+}
+
+fn color(tab: BrowserTab, x: F64, y: F64) -> TestColor {
+  tab.color_at(css("canvas"), x * scale_of(tab), y * scale_of(tab))
+}
+
+test "the sofa drops to the floor, and can be dragged along it" {
   tab = open_tab("/")
-  wait(100ms)
-  wall = tab.color_at(css("canvas"), 20.0, 20.0)
-  expect tab.color_at(css("canvas"), 600.0, 300.0) != wall
-  expect tab.color_at(css("canvas"), 600.0, 580.0) == wall
+  wait(3s)
+  wall = color(tab, 20.0, 20.0)
+  expect color(tab, 450.0, 590.0) != wall and color(tab, 1050.0, 590.0) == wall
 
-  wait(4s)
-  expect tab.color_at(css("canvas"), 600.0, 300.0) == wall
-  expect tab.color_at(css("canvas"), 600.0, 580.0) != wall
+  point(tab, 800.0, 590.0)
+  tab.pointer_down()
+  point(tab, 1190.0, 590.0)
+  wait(2s)
+  tab.pointer_up()
+  wait(1s)
+  expect color(tab, 450.0, 590.0) == wall and color(tab, 1050.0, 590.0) != wall
 }

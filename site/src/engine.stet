@@ -1,5 +1,6 @@
 // The page runs this module as Wasm, since it's where nearly all of the time goes. The world stays
-// in there, and the page gets a Scene of it for each frame.
+// in there. The page sends it orders, and gets a Scene back for each frame.
+import ./physics/body { Body }
 import ./physics/shapes { Wall, area }
 import ./physics/world { World }
 import ./rules/bag { Bead }
@@ -7,7 +8,9 @@ import ./rules/vector { Vector, at }
 
 pub unique type Engine { world: World }
 
-pub data Scene { walls: List<Wall>, cover: List<Vector>, beads: List<Bead> }
+pub type Order = press(Vector) | let_go
+
+pub data Scene { walls: List<Wall>, cover: List<Vector>, beads: List<Bead>, palm: Body? }
 
 export fn start() -> Engine {
   Engine {
@@ -15,7 +18,15 @@ export fn start() -> Engine {
   }
 }
 
-export fn advance(edit engine: Engine, ticks: u8) -> Scene {
-  for _ in 0..ticks { engine.world.tick() }
-  Scene { walls: engine.world.walls, cover: engine.world.bag.cover, beads: engine.world.bag.beads }
+export fn advance(edit engine: Engine, orders: [Order], ticks: u8) -> Scene {
+  edit room = engine.world
+  for order in orders {
+    match order {
+      :press(pointer) => room.press(pointer)
+      :let_go => room.let_go()
+    }
+  }
+
+  for _ in 0..ticks { room.tick() }
+  Scene { walls: room.walls, cover: room.bag.cover, beads: room.bag.beads, palm: room.palm() }
 }

@@ -38,7 +38,7 @@ pub fn Body.step(edit self) {
 // A knot needs a bead's mass to keep the steps stable, but cloth should hang lightly.
 table share_of_weight(kind: Kind) -> F64 {
   :bead or :thing => 1.0
-  :knot           => 0.3
+  :knot           => 0.6
   :fist or :ghost => 0.0
 }
 

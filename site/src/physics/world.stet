@@ -3,6 +3,7 @@ import ../rules/bag { Bag }
 import ../rules/vector { Vector }
 import ./body { Body }
 import ./cover
+import ./hand { Hand }
 import ./neighbors { Neighbors }
 import ./sewing
 import ./shapes { Wall }
@@ -13,8 +14,10 @@ const steps_a_tick = 40
 pub type World {
   pub readonly bag: Bag,
   pub readonly walls: List<Wall>,
-  // The knots come first, and then the beads.
+  // The knots come first, and then the beads. The palm is last, while the hand is closed.
   bodies: List<Body>,
+  closed_hand: Hand? = none,
+  pointer: Vector = Vector {},
   neighbors: Neighbors = Neighbors(),
   // How many ticks the bag has refused, because they would have broken a rule.
   pub readonly refusals: Int = 0,
@@ -30,6 +33,18 @@ fn positions(bodies: [Body]) -> List<Vector> { bodies.map(it => it.position) }
 
 fn World.first_bead(self) -> Int { @bag.cover.size }
 fn World.after_beads(self) -> Int { @bag.cover.size + @bag.beads.size }
+
+// Closes the hand at this point, or draws it there if it's already closed.
+pub fn World.press(edit self, pointer: Vector) {
+  @pointer = pointer
+  if @closed_hand is none { @closed_hand = Hand.close(edit @bodies, pointer) }
+}
+
+pub fn World.let_go(edit self) {
+  if @closed_hand.take() is some(held) { @bodies.truncate(held.palm) }
+}
+
+pub fn World.palm(self) -> Body? { @bodies[(try @closed_hand).palm] }
 
 pub fn World.tick(edit self) {
   before = copy @bodies
@@ -49,6 +64,7 @@ fn World.step(edit self) {
   for edit contact in @neighbors.contacts { contact.act(edit @bodies, @walls) }
   knot_count = @first_bead()
   cover.pull_links(edit @bodies[..knot_count])
+  if @closed_hand is some(held) { held.act(edit @bodies, @pointer) }
   for edit it in @bodies { it.step() }
 }
 

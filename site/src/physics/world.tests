@@ -44,3 +44,49 @@ test "a tick that would let a bead through the cover is undone" {
   world.tick()
   expect world.refusals == 1 and world.bag == before
 }
+
+// Presses at one point, and moves steadily to another without letting go.
+fn World.drag(edit self, from: Vector, to: Vector, seconds: F64) {
+  ticks = (seconds * F64(ticks_a_second)).to_int_clamped()
+  for done in 0..=ticks {
+    @press(from + (to - from) * (F64(done) / F64(ticks)))
+    @tick()
+  }
+}
+
+// The bead that's furthest in a direction.
+fn World.tip(self, direction: Vector) -> Vector {
+  @bag.beads.map(bead => bead.position).max_by(it => it.dot(direction)) else panic("it has beads")
+}
+
+// How high the beads are heaped at one place along the floor.
+fn World.depth_at(self, x: F64) -> F64 {
+  column = @bag.beads.filter(bead => (bead.position.x - x).abs() < 8.0)
+  600.0 - (column.map(bead => bead.position.y).min() else 600.0)
+}
+
+test "a handful drags the whole bag along" {
+  var world = settled_world()
+  world.drag(world.tip(at(1.0, 0.0)), at(1400.0, 550.0), 2.5)
+  expect world.palm()?.kind == :ghost
+  expect world.tip(at(-1.0, 0.0)).x > 650.0 and world.refusals == 0
+}
+
+test "a fist leaves a hollow that stays" {
+  var world = settled_world()
+  before = world.depth_at(600.0)
+  world.drag(at(600.0, 300.0), at(600.0, 545.0), 1.0)
+  expect world.palm()?.kind == :fist
+
+  world.let_go()
+  world.run(3.0)
+  expect world.palm() is none
+  expect world.depth_at(600.0) < before - 40.0
+  expect world.depth_at(600.0) < min(world.depth_at(520.0), world.depth_at(680.0)) - 20.0
+}
+
+test "the hand can't pull the bag through the floor" {
+  var world = settled_world()
+  world.drag(at(600.0, 500.0), at(600.0, 2000.0), 2.0)
+  expect world.bag.cover.all(knot => knot.y < 600.0) and world.refusals == 0
+}

@@ -67,7 +67,7 @@ fn within(force: F64, most: F64) -> F64 {
 
 // A link of the cover gathers itself up gently until it's this short.
 pub const gathered_length = 4.0
-const gathering = 1500.0
+const gathering = 800.0
 
 // Beyond this length its threads are straight, and it hardly gives at all.
 pub const taut_length = 7.5

@@ -1,0 +1,76 @@
+// The player's hand. Its palm is a body that chases the pointer with limited strength, so it can't
+// force anything through a wall.
+import ../rules/vector { Vector }
+import ./body { Body, gravity }
+
+pub const fist_radius = 26.0
+const handful_radius = 38.0
+
+const palm_mass = 20.0
+const top_speed = 700.0
+const eagerness = 14.0
+const firmness = 8000.0
+const tether_stiffness = 5e4
+const tether_damping = 40.0
+
+// The hand can lift nearly three sofas, but it's gentler with a few loose beads.
+const full_strength = 1400.0 * gravity
+const strength_for_each_mass = 90.0 * gravity
+
+// A tether is a string from the palm to a body, so whatever is held can still swing and turn.
+data Tether { body: Int, length: F64 }
+
+// A closed hand. One that holds nothing is a fist, which shoves.
+pub type Hand { pub readonly palm: Int, tethers: List<Tether>, strength: F64 }
+
+// Closes a hand on whatever is under the pointer, and adds its palm to the bodies.
+pub fn Hand.close(edit bodies: List<Body>, pointer: Vector) -> Hand {
+  palm = bodies.size
+  spot = spot_to_grip(bodies, pointer) else {
+    bodies.push(Body { kind: :fist, position: pointer, radius: fist_radius, mass: palm_mass })
+    return Hand { palm, tethers: [], strength: full_strength }
+  }
+
+  tethers = handful(bodies, spot)
+  held_mass = tethers.map(tether => bodies[tether.body].mass).sum()
+  bodies.push(Body { kind: :ghost, position: spot, radius: fist_radius, mass: palm_mass })
+  Hand { palm, tethers, strength: min(full_strength, held_mass * strength_for_each_mass) }
+}
+
+// The middle of the nearest body, unless there's room here for a fist.
+pub fn spot_to_grip(bodies: [Body], pointer: Vector) -> Vector? {
+  nearest = try bodies.min_by(it => gap(it, pointer))
+  if gap(nearest, pointer) < fist_radius { nearest.position } else { none }
+}
+
+fn gap(to: Body, point: Vector) -> F64 { to.position.distance_to(point) - to.radius }
+
+fn handful(bodies: [Body], spot: Vector) -> List<Tether> {
+  var tethers = List<Tether>()
+  for index, it in bodies {
+    length = it.position.distance_to(spot)
+    if length <= handful_radius { tethers.push(Tether { body: index, length }) }
+  }
+
+  tethers
+}
+
+pub fn Hand.act(self, edit bodies: [Body], pointer: Vector) {
+  Body { position, velocity, .. } = copy bodies[@palm]
+  wanted = ((pointer - position) * eagerness).limited_to(top_speed)
+  var on_palm = ((wanted - velocity) * firmness).limited_to(@strength)
+  for tether in @tethers {
+    edit held = bodies[tether.body]
+    string = position - held.position
+    length = string.length()
+    if length <= tether.length { continue }
+    direction = string / length
+    pull = tether_stiffness * (length - tether.length)
+      + tether_damping * (velocity - held.velocity).dot(direction)
+    force = direction * (max(pull, 0.0) * held.mass)
+    held.force += force
+    on_palm -= force
+  }
+
+  bodies[@palm].force += on_palm
+}
