@@ -1,4 +1,5 @@
 import site
+import ./controls { Pump }
 import ./stage { Stage }
 
 const config = site.Config { base: "./", wasm: ["site/src/engine"] }
@@ -7,5 +8,6 @@ view Page() {
   <main>
     <h1>"Beanbag Through the Doorway"</h1>
     <Stage/>
+    <Pump/>
   </main>
 }

@@ -27,3 +27,21 @@ test "the sofa drops to the floor, and can be dragged along it" {
   wait(1s)
   expect color(tab, 450.0, 590.0) == wall and color(tab, 1050.0, 590.0) != wall
 }
+
+test "the pump draws out the air, and the valve lets it back" {
+  tab = open_tab("/")
+  wait(1s)
+  expect tab.texts(css(".pump .reading")) == ["0%"] and tab.is_visible("Soft")
+
+  tab.click("Pump out the air")
+  wait(1s)
+  expect tab.is_visible("Tightening")
+  wait(1.2s)
+  expect tab.texts(css(".pump .reading")) == ["100%"] and tab.is_visible("Locked rigid")
+
+  tab.click("Open the valve")
+  wait(500ms)
+  expect tab.is_visible("Sighing")
+  wait(1s)
+  expect tab.texts(css(".pump .reading")) == ["0%"] and tab.is_visible("Soft")
+}

@@ -1,16 +1,27 @@
 // The page runs this module as Wasm, since it's where nearly all of the time goes. The world stays
 // in there. The page sends it orders, and gets a Scene back for each frame.
+import ./physics/air { Air }
 import ./physics/body { Body }
 import ./physics/shapes { Wall, area }
-import ./physics/world { World }
+import ./physics/world { Press, World }
 import ./rules/bag { Bead }
 import ./rules/vector { Vector, at }
 
 pub unique type Engine { world: World }
 
-pub type Order = press(Vector) | let_go
+pub type Order = press(Vector) | let_go | set_pumping(Bool)
 
-pub data Scene { walls: List<Wall>, cover: List<Vector>, beads: List<Bead>, palm: Body? }
+pub data Scene {
+  walls: List<Wall>,
+  cover: List<Vector>,
+  beads: List<Bead>,
+  palm: Body?,
+  presses: List<Press>,
+  gauges: Gauges,
+}
+
+// What the controls show.
+pub data Gauges { air: Air = Air {} }
 
 export fn start() -> Engine {
   Engine {
@@ -23,10 +34,18 @@ export fn advance(edit engine: Engine, orders: [Order], ticks: u8) -> Scene {
   for order in orders {
     match order {
       :press(pointer) => room.press(pointer)
+      :set_pumping(is_pumping) => room.set_pumping(is_pumping)
       :let_go => room.let_go()
     }
   }
 
   for _ in 0..ticks { room.tick() }
-  Scene { walls: room.walls, cover: room.bag.cover, beads: room.bag.beads, palm: room.palm() }
+  Scene {
+    walls: room.walls,
+    cover: room.bag.cover,
+    beads: room.bag.beads,
+    palm: room.palm(),
+    presses: room.presses(),
+    gauges: Gauges { air: room.air },
+  }
 }

@@ -1,10 +1,11 @@
 // Runs the engine in step with the screen, and carries the player's orders to it.
-import ./engine { Order, Scene }
+import ./engine { Gauges, Order, Scene }
 import ./physics/world { ticks_a_second }
 
 // A slow screen plays in slow motion rather than falling ever further behind.
 const most_ticks_a_frame = 4
 
+pub var gauges = Gauges {}
 var orders: List<Order> = []
 
 pub fn give(order: Order) { @orders.push(order) }
@@ -25,6 +26,8 @@ pub fn run(show: fn(Scene)) {
     ticks = ticks_owed.round().to_int_clamped(0, most_ticks_a_frame)
     if ticks == 0 { continue }
     ticks_owed -= F64(ticks)
-    show(engine.advance(edit game, replace(edit @orders, []), u8(ticks)))
+    scene = engine.advance(edit game, replace(edit @orders, []), u8(ticks))
+    @gauges = scene.gauges
+    show(scene)
   }
 }

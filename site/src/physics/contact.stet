@@ -13,9 +13,9 @@ pub data Contact { body: Int, partner: Partner, reach: F64, surface: Surface, gr
 table surface_of_kinds(first: Kind, second: Kind) -> Surface {
   :knot | :knot => Surface { friction: 0.0, hardness: 0.5, deadness: 0.5 }
   :fist | _     => Surface { friction: 0.2 }
-  :knot | _     => Surface { friction: 0.5 }
-  _     | :knot => Surface { friction: 0.5 }
-  _     | _     => Surface { friction: 0.55, rolling: 0.25 }
+  :knot | _     => Surface { friction: 0.2 }
+  _     | :knot => Surface { friction: 0.2 }
+  _     | _     => Surface { friction: 0.5, rolling: 0.15 }
 }
 
 pub fn surface_between(first: Body, second: Body) -> Surface {
@@ -25,7 +25,7 @@ pub fn surface_between(first: Body, second: Body) -> Surface {
 
 pub fn surface_on_wall(body: Body) -> Surface {
   match body.kind {
-    :knot => Surface { friction: 0.35 }
+    :knot => Surface { friction: 0.3 }
     :bead => Surface { friction: 0.5, rolling: 0.08 }
     else => heavy_surface(body.mass)
   }

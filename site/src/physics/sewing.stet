@@ -10,7 +10,7 @@ const largest_bead = 6.3
 const bead_spacing = 2.0 * largest_bead
 
 // A new cover is gathered, which leaves it room to be drawn out into a long shape.
-const knot_spacing = 5.3
+const knot_spacing = 5.0
 
 pub data Pattern { knots: List<Body>, beads: List<Body> }
 

@@ -1,6 +1,7 @@
 // A room with the bag in it.
 import ../rules/bag { Bag }
 import ../rules/vector { Vector }
+import ./air { Air }
 import ./body { Body }
 import ./cover
 import ./hand { Hand }
@@ -11,8 +12,12 @@ import ./shapes { Wall }
 pub const ticks_a_second = 60
 const steps_a_tick = 40
 
+// Two beads that are pressed together, by their numbers.
+pub data Press { first: u16, second: u16, push: F64 }
+
 pub type World {
   pub readonly bag: Bag,
+  pub readonly air: Air = Air {},
   pub readonly walls: List<Wall>,
   // The knots come first, and then the beads. The palm is last, while the hand is closed.
   bodies: List<Body>,
@@ -46,7 +51,23 @@ pub fn World.let_go(edit self) {
 
 pub fn World.palm(self) -> Body? { @bodies[(try @closed_hand).palm] }
 
+pub fn World.presses(self) -> List<Press> {
+  @neighbors.contacts.filter_map(it => {
+    :body(other) = it.partner else return none
+    if it.grip.push == 0.0 or other < @first_bead() or it.body >= @after_beads() { return none }
+    Press {
+      first: u16(it.body - @first_bead()),
+      second: u16(other - @first_bead()),
+      push: it.grip.push,
+    }
+  })
+}
+
+// When the pump stops, the valve opens.
+pub fn World.set_pumping(edit self, is_pumping: Bool) { @air.is_pumping = is_pumping }
+
 pub fn World.tick(edit self) {
+  @air.pass(1.0 / F64(ticks_a_second))
   before = copy @bodies
   for _ in 0..steps_a_tick { @step() }
 
@@ -64,6 +85,7 @@ fn World.step(edit self) {
   for edit contact in @neighbors.contacts { contact.act(edit @bodies, @walls) }
   knot_count = @first_bead()
   cover.pull_links(edit @bodies[..knot_count])
+  @air.press_on(edit @bodies[..knot_count])
   if @closed_hand is some(held) { held.act(edit @bodies, @pointer) }
   for edit it in @bodies { it.step() }
 }

@@ -90,3 +90,75 @@ test "the hand can't pull the bag through the floor" {
   world.drag(at(600.0, 500.0), at(600.0, 2000.0), 2.0)
   expect world.bag.cover.all(knot => knot.y < 600.0) and world.refusals == 0
 }
+
+// The most that the distance between two beads has changed, among a spread of pairs.
+fn deformation(before: Bag, after: Bag) -> F64 {
+  var most = 0.0
+  for first in 0..500 by 7 {
+    for second in 0..first by 11 {
+      was = before.beads[first].position.distance_to(before.beads[second].position)
+      now = after.beads[first].position.distance_to(after.beads[second].position)
+      most = max(most, (now - was).abs())
+    }
+  }
+
+  most
+}
+
+fn World.pump_out(edit self) {
+  @set_pumping(true)
+  @run(2.5)
+}
+
+fn World.hoist_by_one_end(edit self) {
+  @drag(@tip(at(1.0, 0.0)), at(600.0, -100.0), 2.0)
+  @run(1.0)
+}
+
+test "a pumped bag keeps its shape when it's hoisted, and a soft one doesn't" {
+  var soft = settled_world()
+  var pumped = copy soft
+  before = soft.bag
+  soft.hoist_by_one_end()
+  expect deformation(before, soft.bag) > 200.0
+
+  pumped.pump_out()
+  locked = pumped.bag
+  pumped.hoist_by_one_end()
+  expect pumped.tip(at(0.0, 1.0)).y < 550.0
+  expect deformation(locked, pumped.bag) < 5.0 and pumped.refusals == 0
+}
+
+test "pumping keeps the hollow that the bag was given" {
+  var world = settled_world()
+  world.drag(at(600.0, 300.0), at(600.0, 545.0), 1.0)
+  world.let_go()
+  world.run(1.0)
+  before = world.bag
+  world.pump_out()
+  expect deformation(before, world.bag) < 40.0
+  expect world.depth_at(600.0) < min(world.depth_at(520.0), world.depth_at(680.0)) - 20.0
+}
+
+test "opening the valve makes a stiff bag slump" {
+  var world = settled_world()
+  world.pump_out()
+  locked = world.bag
+  world.hoist_by_one_end()
+  world.set_pumping(false)
+  world.run(3.0)
+  expect world.air.vacuum == 0.0 and deformation(locked, world.bag) > 200.0
+}
+
+test "cloth with no beads in it stays limp under a full vacuum" {
+  // The beads drain down from a handful that's held high, and leave an empty neck below it.
+  var world = settled_world()
+  world.drag(world.tip(at(0.0, -1.0)), at(600.0, 100.0), 2.0)
+  world.pump_out()
+  expect world.height() > 480.0
+  expect not world.bag.beads.any(bead => 170.0 < bead.position.y < 200.0)
+
+  world.let_go()
+  world.run(3.0)
+  expect world.air.vacuum == 1.0 and world.height() < 380.0
+}

@@ -2,7 +2,7 @@
 import browser
 import ../physics/sewing { bead_radius, knot_radius }
 import ../engine { Scene }
-import ./strokes { Pen, add_circle, add_smooth_loop, fill_with, stroke_with }
+import ./strokes { Pen, add_circle, add_line, add_smooth_loop, fill_with, stroke_with }
 
 const cloth = "#e2572f"
 const lining = "#8f2d1c"
@@ -13,6 +13,7 @@ pub fn draw_sofa(pen: Pen, scene: Scene) {
   add_smooth_loop(pen, scene.cover)
   fill_with(pen, lining)
   draw_beads(pen, scene)
+  draw_presses(pen, scene)
   draw_cover(pen, scene)
 }
 
@@ -24,6 +25,26 @@ fn draw_beads(pen: Pen, scene: Scene) {
     }
 
     fill_with(pen, color)
+  }
+}
+
+// A line joins each pair of beads that press hard on each other, and is bolder for a harder press.
+table Squeeze | from: F64 | to: F64 | color: Str               | width: F64 {
+  light       | 4e4       | 1.5e5   | "rgb(38 132 150 / 0.35)" | 1.5
+  firm        | 1.5e5     | 4e5     | "rgb(38 132 150 / 0.7)"  | 2.0
+  hard        | 4e5       | 8e5     | "#1b7089"                | 2.8
+  crushing    | 8e5       | 1e30    | "#123f63"                | 3.8
+}
+
+fn draw_presses(pen: Pen, scene: Scene) {
+  for squeeze in Squeeze.all {
+    pen.begin_path()
+    for press in scene.presses {
+      if not squeeze.from <= press.push < squeeze.to { continue }
+      add_line(pen, scene.beads[press.first].position, scene.beads[press.second].position)
+    }
+
+    stroke_with(pen, squeeze.color, squeeze.width)
   }
 }
 

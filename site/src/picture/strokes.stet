@@ -20,6 +20,11 @@ pub fn add_circle(pen: Pen, center: Vector, radius: F64) {
   pen.arc(center.x, center.y, radius, 0, tau)
 }
 
+pub fn add_line(pen: Pen, from: Vector, to: Vector) {
+  pen.move_to(from.x, from.y)
+  pen.line_to(to.x, to.y)
+}
+
 // Adds a closed curve that's drawn toward each point in turn.
 pub fn add_smooth_loop(pen: Pen, points: [Vector]) {
   last = points.last() else return

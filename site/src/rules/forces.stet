@@ -65,9 +65,10 @@ fn within(force: F64, most: F64) -> F64 {
   if force > most { most } else if force >= -most { force } else { -most }
 }
 
-// A link of the cover gathers itself up gently until it's this short.
+// The cover is a knit, and each link gathers itself up until it's this short. That leaves it enough
+// give to follow the beads into a hollow when the air is pumped out.
 pub const gathered_length = 4.0
-const gathering = 800.0
+const gathering = 18_000.0
 
 // Beyond this length its threads are straight, and it hardly gives at all.
 pub const taut_length = 7.5

@@ -28,6 +28,6 @@ test "a contact goes on holding after the sliding stops, until it's parted" {
 
 test "cloth gives easily until it's taut" {
   expect tension(3.0, 100.0) == 0.0
-  expect 0.0 < tension(taut_length, 0.0) < 10_000.0
+  expect 0.0 < tension(taut_length, 0.0) < 100_000.0
   expect tension(taut_length + 1.0, 0.0) > 1_000_000.0
 }

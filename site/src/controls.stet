@@ -1,0 +1,60 @@
+// The controls beside the picture.
+import icons { Icon }
+import ./play
+
+live air = play.gauges.air
+live vacuum_percent = (@air.vacuum * 100.0).round().to_int_clamped(0, 100)
+
+table feel_of(is_pumping: Bool, percent: Int) -> Str {
+  true  | 100 => "Locked rigid"
+  true  | _   => "Tightening"
+  false | 0   => "Soft"
+  false | _   => "Sighing"
+}
+
+pub fn toggle_pump() { play.give(:set_pumping(not @air.is_pumping)) }
+
+pub view Pump() {
+  <section class="pump" aria-label="Pump">
+    <div class="readout">
+      <Dial percent={@vacuum_percent}/>
+      <p>
+        <strong role="status">{feel_of(@air.is_pumping, @vacuum_percent)}</strong>
+        <small>"Vacuum " <span class="reading">"{@vacuum_percent}%"</span></small>
+      </p>
+    </div>
+    <button class="primary" on.click={toggle_pump()}>
+      if @air.is_pumping {
+        <Icon name={icons.wind}/>"Open the valve"
+      } else {
+        <Icon name={icons.gauge}/>"Pump out the air"
+      }
+    </button>
+  </section>
+}
+
+// The needle sweeps three quarters of a turn.
+view Dial(percent: Int) {
+  <svg class="dial" viewBox="-32 -32 64 64" aria-hidden="true">
+    <circle class="face" r="30"/>
+    <circle
+      class="scale"
+      r="22"
+      pathLength="360"
+      stroke-dasharray="270 360"
+      transform="rotate(135)"
+    />
+    <circle
+      class="drawn"
+      r="22"
+      pathLength="360"
+      stroke-dasharray="{F64(percent) * 2.7} 360"
+      transform="rotate(135)"
+    />
+    <path
+      class="needle"
+      d="M 0 -3.5 L 23 0 L 0 3.5 A 3.5 3.5 0 0 1 0 -3.5"
+      transform="rotate({135.0 + F64(percent) * 2.7})"
+    />
+  </svg>
+}
