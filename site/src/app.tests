@@ -45,3 +45,30 @@ test "the pump draws out the air, and the valve lets it back" {
   wait(1s)
   expect tab.texts(css(".pump .reading")) == ["0%"] and tab.is_visible("Soft")
 }
+
+// The beads inside, those spilled, and their sum.
+fn counts(tab: BrowserTab) -> List<Int> {
+  tab.texts(css(".beads dd")).filter_map(text => text.to_int())
+}
+
+test "beads spill only once the zipper is open, and all of them are still counted" {
+  tab = open_tab("/")
+  wait(2s)
+  point(tab, 370.0, 590.0)
+  tab.pointer_down()
+  point(tab, 600.0, 20.0)
+  wait(2s)
+  expect counts(tab) == [500, 0, 500]
+
+  // The bag is hanging with its zipper low down.
+  tab.press_in("Open the zipper", "enter")
+  wait(3s)
+  expect tab.is_disabled("Zip it up to pump")
+  [inside, spilled, total] = counts(tab) else panic("there are three counts")
+  expect spilled > 10 and inside == 500 - spilled and total == 500
+
+  tab.pointer_up()
+  tab.click("Zip it up")
+  wait(100ms)
+  expect tab.is_enabled("Pump out the air")
+}

@@ -3,6 +3,7 @@ import icons { Icon }
 import ./play
 
 live air = play.gauges.air
+live is_zipped = play.gauges.is_zipped
 live vacuum_percent = (@air.vacuum * 100.0).round().to_int_clamped(0, 100)
 
 table feel_of(is_pumping: Bool, percent: Int) -> Str {
@@ -14,6 +15,8 @@ table feel_of(is_pumping: Bool, percent: Int) -> Str {
 
 pub fn toggle_pump() { play.give(:set_pumping(not @air.is_pumping)) }
 
+pub fn toggle_zipper() { play.give(:set_zipped(not @is_zipped)) }
+
 pub view Pump() {
   <section class="pump" aria-label="Pump">
     <div class="readout">
@@ -23,12 +26,27 @@ pub view Pump() {
         <small>"Vacuum " <span class="reading">"{@vacuum_percent}%"</span></small>
       </p>
     </div>
-    <button class="primary" on.click={toggle_pump()}>
-      if @air.is_pumping {
+    <button class="primary" disabled={not @is_zipped} on.click={toggle_pump()}>
+      if not @is_zipped {
+        "Zip it up to pump"
+      } else if @air.is_pumping {
         <Icon name={icons.wind}/>"Open the valve"
       } else {
         <Icon name={icons.gauge}/>"Pump out the air"
       }
+    </button>
+  </section>
+}
+
+pub view Beads() {
+  <section class="beads" aria-label="Beads">
+    <dl>
+      <div><dt>"Inside"</dt><dd>{play.gauges.inside}</dd></div>
+      <div><dt>"Spilled"</dt><dd>{play.gauges.spilled}</dd></div>
+      <div><dt>"Beads"</dt><dd>{play.gauges.inside + play.gauges.spilled}</dd></div>
+    </dl>
+    <button on.click={toggle_zipper()}>
+      if @is_zipped { "Open the zipper" } else { "Zip it up" }
     </button>
   </section>
 }

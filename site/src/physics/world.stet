@@ -8,8 +8,10 @@ import ./hand { Hand }
 import ./neighbors { Neighbors }
 import ./sewing
 import ./shapes { Wall }
+import ./zipper { Zipper }
 
 pub const ticks_a_second = 60
+const tick_time = 1.0 / F64(ticks_a_second)
 const steps_a_tick = 40
 
 // Two beads that are pressed together, by their numbers.
@@ -18,6 +20,7 @@ pub data Press { first: u16, second: u16, push: F64 }
 pub type World {
   pub readonly bag: Bag,
   pub readonly air: Air = Air {},
+  pub readonly zip: Zipper,
   pub readonly walls: List<Wall>,
   // The knots come first, and then the beads. The palm is last, while the hand is closed.
   bodies: List<Body>,
@@ -31,7 +34,7 @@ pub type World {
 pub fn World.new(walls: [Wall], bag_at: Vector, bead_count: Int) -> World {
   sewing.Pattern { knots, beads } = sewing.pattern(bag_at, bead_count)
   bag = Bag.sewn(positions(knots), positions(beads)) else panic("a new cover fits its beads")
-  World { bag, walls, bodies: knots + beads }
+  World { bag, zip: Zipper(knots.size), walls, bodies: knots + beads }
 }
 
 fn positions(bodies: [Body]) -> List<Vector> { bodies.map(it => it.position) }
@@ -63,11 +66,25 @@ pub fn World.presses(self) -> List<Press> {
   })
 }
 
-// When the pump stops, the valve opens.
-pub fn World.set_pumping(edit self, is_pumping: Bool) { @air.is_pumping = is_pumping }
+// When the pump stops, the valve opens. An unzipped bag can't be pumped.
+pub fn World.set_pumping(edit self, is_pumping: Bool) {
+  @air.is_pumping = is_pumping and @zip.is_closing
+}
+
+pub fn World.set_zipped(edit self, is_zipped: Bool) {
+  if is_zipped {
+    @zip.is_closing = true
+  } else {
+    @zip.open()
+    @air = Air {}
+  }
+}
 
 pub fn World.tick(edit self) {
-  @air.pass(1.0 / F64(ticks_a_second))
+  @air.pass(tick_time)
+  @zip.pass(tick_time)
+  @bag.set_zipped(@zip.is_shut())
+  @find_contacts()
   before = copy @bodies
   for _ in 0..steps_a_tick { @step() }
 
@@ -94,6 +111,7 @@ fn World.find_contacts(edit self) {
   knot_count = @first_bead()
   @neighbors.refresh(@bodies, @walls, (later, earlier) => {
     reach = @bodies[later].radius + @bodies[earlier].radius
-    if later < knot_count { cover.knot_reach(later, earlier, knot_count, reach) } else { reach }
+    if later < knot_count { return cover.knot_reach(later, earlier, knot_count, reach) }
+    if @bodies[later].kind == :bead { reach * @zip.solidity(earlier) } else { reach }
   })
 }

@@ -162,3 +162,33 @@ test "cloth with no beads in it stays limp under a full vacuum" {
   world.run(3.0)
   expect world.air.vacuum == 1.0 and world.height() < 380.0
 }
+
+// Opens the zipper, and hoists the other end of the bag.
+fn World.pour(edit self, seconds: F64) {
+  @set_zipped(false)
+  @drag(@tip(at(-1.0, 0.0)), at(600.0, -50.0), seconds)
+}
+
+test "beads pour from an open zipper, and stop when it's closed" {
+  var world = settled_world()
+  world.pour(2.0)
+  world.set_zipped(true)
+  world.run(1.0)
+  spilled = world.bag.spilled_count()
+  expect 10 < spilled < 490 and world.bag.inside_count() == 500 - spilled
+
+  world.drag(at(600.0, 0.0), at(900.0, 300.0), 2.0)
+  expect world.bag.spilled_count() == spilled and world.refusals == 0
+}
+
+test "unzipping lets the air in, and the pump won't start until it's zipped" {
+  var world = settled_world()
+  world.pump_out()
+  world.set_zipped(false)
+  world.pump_out()
+  expect world.air == Air {} and world.refusals == 0
+
+  world.set_zipped(true)
+  world.pump_out()
+  expect world.air.vacuum == 1.0 and world.refusals == 0
+}

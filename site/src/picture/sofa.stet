@@ -2,15 +2,17 @@
 import browser
 import ../physics/sewing { bead_radius, knot_radius }
 import ../engine { Scene }
-import ./strokes { Pen, add_circle, add_line, add_smooth_loop, fill_with, stroke_with }
+import ../rules/vector { Vector, at }
+import ./strokes { Pen, add_circle, add_curve, add_line, ink, fill_with, stroke_with }
 
 const cloth = "#e2572f"
 const lining = "#8f2d1c"
+const brass = "#f2c14e"
 const bead_colors = ["#fff6e3", "#fbe6c4", "#f5d6ab"]
 
 pub fn draw_sofa(pen: Pen, scene: Scene) {
   pen.begin_path()
-  add_smooth_loop(pen, scene.cover)
+  add_curve(pen, scene.cover)
   fill_with(pen, lining)
   draw_beads(pen, scene)
   draw_presses(pen, scene)
@@ -49,8 +51,31 @@ fn draw_presses(pen: Pen, scene: Scene) {
 }
 
 fn draw_cover(pen: Pen, scene: Scene) {
+  (first, last) = (scene.zip.first_knot, scene.zip.last_knot)
+  draw_zipper(pen, scene.cover[first - 1..last + 2], scene.zip.closure)
   pen.begin_path()
-  add_smooth_loop(pen, scene.cover)
+  add_curve(pen, scene.cover[last + 1..] + scene.cover[..first])
   stroke_with(pen, lining, 2.0 * knot_radius + 2.0)
   stroke_with(pen, cloth, 2.0 * knot_radius - 1.0)
+}
+
+// The teeth of an open zipper are only dots, and the slider runs along to close them.
+fn draw_zipper(pen: Pen, knots: [Vector], closure: F64) {
+  pen.begin_path()
+  for knot in knots { add_circle(pen, knot, 1.8) }
+  fill_with(pen, ink)
+
+  slider = (closure * F64(knots.size - 1)).to_int_clamped(0, knots.size - 1)
+  pen.begin_path()
+  add_curve(pen, knots[..slider + 1])
+  stroke_with(pen, ink, 2.0 * knot_radius + 2.0)
+  pen.begin_path()
+  for knot in knots[..slider + 1] { add_circle(pen, knot, 2.2) }
+  fill_with(pen, brass)
+
+  tab = knots[max(slider - 1, 0)]
+  pen.begin_path()
+  add_line(pen, tab, tab + at(9.0, -16.0))
+  stroke_with(pen, ink, 12.0)
+  stroke_with(pen, brass, 7.0)
 }

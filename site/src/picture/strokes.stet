@@ -25,17 +25,14 @@ pub fn add_line(pen: Pen, from: Vector, to: Vector) {
   pen.line_to(to.x, to.y)
 }
 
-// Adds a closed curve that's drawn toward each point in turn.
-pub fn add_smooth_loop(pen: Pen, points: [Vector]) {
-  last = points.last() else return
-  start = (last + points[0]) / 2.0
+// Adds a smooth curve from the first point to the last, which bends toward those between.
+pub fn add_curve(pen: Pen, points: [Vector]) {
+  start = points.first() else return
   pen.move_to(start.x, start.y)
   for i, point in points {
-    end = (point + points[(i + 1) % points.size]) / 2.0
+    end = (point + points[min(i + 1, points.size - 1)]) / 2.0
     pen.quadratic_curve_to(point.x, point.y, end.x, end.y)
   }
-
-  pen.close_path()
 }
 
 pub fn stroke_with(pen: Pen, color: Str, width: F64) {

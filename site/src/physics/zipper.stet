@@ -1,0 +1,28 @@
+// The zipper is a run of the cover's knots. While it's open, beads pass through them.
+
+const seconds_to_close = 0.6
+
+// `closure` is 0 when it's wide open and 1 when it's shut. It closes slowly, so that it eases the
+// beads in its mouth to one side or the other.
+pub data Zipper { first_knot: Int, last_knot: Int, is_closing: Bool = true, closure: F64 = 1.0 }
+
+// It's on the bag's right shoulder.
+pub fn Zipper.new(knot_count: Int) -> Zipper {
+  Zipper { first_knot: knot_count / 10, last_knot: knot_count / 5 }
+}
+
+pub fn Zipper.is_shut(self) -> Bool { @closure == 1.0 }
+
+pub fn Zipper.open(edit self) {
+  @is_closing = false
+  @closure = 0.0
+}
+
+pub fn Zipper.pass(edit self, seconds: F64) {
+  if @is_closing { @closure = min(@closure + seconds / seconds_to_close, 1.0) }
+}
+
+// How much of its usual thickness a knot has, as far as a bead can tell.
+pub fn Zipper.solidity(self, knot: Int) -> F64 {
+  if @first_knot <= knot <= @last_knot { @closure } else { 1.0 }
+}
