@@ -23,6 +23,8 @@ pub data Body {
   torque: F64 = 0.0,
 }
 
+pub fn Body.gap_to(self, point: Vector) -> F64 { @position.distance_to(point) - @radius }
+
 // Spends the force and the torque that have been gathered since the last step.
 pub fn Body.step(edit self) {
   acceleration =

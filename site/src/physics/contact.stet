@@ -18,7 +18,12 @@ table surface_of_kinds(first: Kind, second: Kind) -> Surface {
   _     | _     => Surface { friction: 0.5, rolling: 0.15 }
 }
 
-pub fn surface_between(first: Body, second: Body) -> Surface {
+pub fn surface_between(first: Body, second: Body, reach: F64) -> Surface {
+  // A bead in a closing zipper has to slip to one side, or it would wedge the cover apart.
+  if first.kind == :bead and reach < first.radius + second.radius {
+    return Surface { friction: 0.0 }
+  }
+
   lighter = min(first.mass, second.mass)
   if lighter > 1.0 { heavy_surface(lighter) } else { surface_of_kinds(first.kind, second.kind) }
 }

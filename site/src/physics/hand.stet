@@ -23,10 +23,11 @@ data Tether { body: Int, length: F64 }
 // A closed hand. One that holds nothing is a fist, which shoves.
 pub type Hand { pub readonly palm: Int, tethers: List<Tether>, strength: F64 }
 
-// Closes a hand on whatever is under the pointer, and adds its palm to the bodies.
-pub fn Hand.close(edit bodies: List<Body>, pointer: Vector) -> Hand {
+// Closes a hand on the body at `target`, or makes a fist if there's none, and adds its palm to the
+// bodies.
+pub fn Hand.close(edit bodies: List<Body>, pointer: Vector, target: Vector?) -> Hand {
   palm = bodies.size
-  spot = spot_to_grip(bodies, pointer) else {
+  spot = target else {
     bodies.push(Body { kind: :fist, position: pointer, radius: fist_radius, mass: palm_mass })
     return Hand { palm, tethers: [], strength: full_strength }
   }
@@ -37,19 +38,18 @@ pub fn Hand.close(edit bodies: List<Body>, pointer: Vector) -> Hand {
   Hand { palm, tethers, strength: min(full_strength, held_mass * strength_for_each_mass) }
 }
 
-// The middle of the nearest body, unless there's room here for a fist.
-pub fn spot_to_grip(bodies: [Body], pointer: Vector) -> Vector? {
-  nearest = try bodies.min_by(it => gap(it, pointer))
-  if gap(nearest, pointer) < fist_radius { nearest.position } else { none }
-}
-
-fn gap(to: Body, point: Vector) -> F64 { to.position.distance_to(point) - to.radius }
-
+// A heavy thing is picked up by itself, and anything else comes with what's around it.
 fn handful(bodies: [Body], spot: Vector) -> List<Tether> {
+  if bodies.find_where(it => it.kind == :thing and it.position == spot) is some(thing) {
+    return [Tether { body: thing, length: 0.0 }]
+  }
+
   var tethers = List<Tether>()
   for index, it in bodies {
     length = it.position.distance_to(spot)
-    if length <= handful_radius { tethers.push(Tether { body: index, length }) }
+    if length <= handful_radius and it.kind != :thing {
+      tethers.push(Tether { body: index, length })
+    }
   }
 
   tethers

@@ -11,8 +11,8 @@ pub const margin = 3.0
 // those.
 pub const small_radius = 6.5
 const cell_size = 2.0 * small_radius + margin
-const columns = 80
-const rows = 48
+const columns = 96
+const rows = 56
 
 pub type Neighbors {
   pub contacts: List<Contact> = [],
@@ -66,12 +66,8 @@ fn Neighbors.consider(
   if offset.dot(offset) >= nearest * nearest { return }
   reach = reach_of(body, other)
   if offset.dot(offset) >= (reach + margin) * (reach + margin) { return }
-  @contacts.push(Contact {
-    body,
-    partner: :body(other),
-    reach,
-    surface: surface_between(bodies[body], bodies[other]),
-  })
+  surface = surface_between(bodies[body], bodies[other], reach)
+  @contacts.push(Contact { body, partner: :body(other), reach, surface })
 }
 
 fn Neighbors.consider_walls(edit self, body: Body, index: Int, walls: [Wall]) {

@@ -1,13 +1,15 @@
 // A room with the bag in it.
 import ../rules/bag { Bag }
+import ../rules/outline { encloses }
 import ../rules/vector { Vector }
 import ./air { Air }
 import ./body { Body }
 import ./cover
-import ./hand { Hand }
+import ./hand { Hand, fist_radius }
 import ./neighbors { Neighbors }
 import ./sewing
 import ./shapes { Wall }
+import ./things { Placed, Thing }
 import ./zipper { Zipper }
 
 pub const ticks_a_second = 60
@@ -22,7 +24,9 @@ pub type World {
   pub readonly air: Air = Air {},
   pub readonly zip: Zipper,
   pub readonly walls: List<Wall>,
-  // The knots come first, and then the beads. The palm is last, while the hand is closed.
+  contents: List<Thing>,
+  // The knots come first, then the beads, and then the things. The palm is last, while the hand is
+  // closed.
   bodies: List<Body>,
   closed_hand: Hand? = none,
   pointer: Vector = Vector {},
@@ -31,10 +35,16 @@ pub type World {
   pub readonly refusals: Int = 0,
 }
 
-pub fn World.new(walls: [Wall], bag_at: Vector, bead_count: Int) -> World {
+pub fn World.new(walls: [Wall], bag_at: Vector, bead_count: Int, contents: [Placed] = []) -> World {
   sewing.Pattern { knots, beads } = sewing.pattern(bag_at, bead_count)
   bag = Bag.sewn(positions(knots), positions(beads)) else panic("a new cover fits its beads")
-  World { bag, zip: Zipper(knots.size), walls, bodies: knots + beads }
+  World {
+    bag,
+    zip: Zipper(knots.size),
+    walls,
+    contents: contents.map(it => it.thing),
+    bodies: knots + beads + contents.map(it => it.as_body()),
+  }
 }
 
 fn positions(bodies: [Body]) -> List<Vector> { bodies.map(it => it.position) }
@@ -45,7 +55,18 @@ fn World.after_beads(self) -> Int { @bag.cover.size + @bag.beads.size }
 // Closes the hand at this point, or draws it there if it's already closed.
 pub fn World.press(edit self, pointer: Vector) {
   @pointer = pointer
-  if @closed_hand is none { @closed_hand = Hand.close(edit @bodies, pointer) }
+  if @closed_hand is none {
+    spot = @spot_to_grip(pointer)
+    @closed_hand = Hand.close(edit @bodies, pointer, spot)
+  }
+}
+
+// The middle of the nearest body, unless there's room here for a fist. There's never room for one
+// inside the cover, even where it's empty.
+pub fn World.spot_to_grip(self, pointer: Vector) -> Vector? {
+  nearest = try @bodies.min_by(it => it.gap_to(pointer))
+  is_near = nearest.gap_to(pointer) < fist_radius or encloses(@bag.cover, pointer)
+  if is_near { nearest.position } else { none }
 }
 
 pub fn World.let_go(edit self) {
@@ -53,6 +74,13 @@ pub fn World.let_go(edit self) {
 }
 
 pub fn World.palm(self) -> Body? { @bodies[(try @closed_hand).palm] }
+
+pub fn World.placed(self) -> List<Placed> {
+  List.filled_by(@contents.size, i => {
+    it = @bodies[@after_beads() + i]
+    Placed { thing: @contents[i], position: it.position, angle: it.angle }
+  })
+}
 
 pub fn World.presses(self) -> List<Press> {
   @neighbors.contacts.filter_map(it => {
@@ -76,23 +104,27 @@ pub fn World.set_zipped(edit self, is_zipped: Bool) {
     @zip.is_closing = true
   } else {
     @zip.open()
+    @bag.set_zipped(false)
     @air = Air {}
   }
 }
 
 pub fn World.tick(edit self) {
+  (bodies_before, zip_before) = (copy @bodies, copy @zip)
   @air.pass(tick_time)
   @zip.pass(tick_time)
-  @bag.set_zipped(@zip.is_shut())
   @find_contacts()
-  before = copy @bodies
   for _ in 0..steps_a_tick { @step() }
 
   knots = positions(@bodies[..@first_bead()])
   beads = positions(@bodies[@first_bead()..@after_beads()])
-  if not @bag.move_to(knots, beads) {
+  if @bag.move_to(knots, beads) {
+    @bag.set_zipped(@zip.is_shut())
+  } else {
     // Everything stops dead where it was, as it would against a cover that can't give any more.
-    @bodies = before.map(it => Body { ..it, velocity: Vector {}, spin: 0.0 })
+    @bodies = bodies_before.map(it => Body { ..it, velocity: Vector {}, spin: 0.0 })
+    @zip = zip_before
+    @zip.back_off()
     @refusals += 1
   }
 }

@@ -1,3 +1,5 @@
+import math { pi }
+import random
 import ../rules/vector { at }
 import ./shapes { area }
 
@@ -191,4 +193,92 @@ test "unzipping lets the air in, and the pump won't start until it's zipped" {
   world.set_zipped(true)
   world.pump_out()
   expect world.air.vacuum == 1.0 and world.refusals == 0
+}
+
+// Where a bowling ball ends up after it's dropped on the middle of the bag, measured from its top.
+fn depth_of_drop(is_pumped: Bool) -> F64 {
+  shelf = Wall { area: area(900.0, 100.0, 1100.0, 130.0) }
+  ball = Placed { thing: :bowling_ball, position: at(1000.0, 64.0) }
+  var world = World([floor, shelf], at(600.0, 450.0), 500, contents: [ball])
+  world.run(2.0)
+  if is_pumped { world.pump_out() }
+  before = world.depth_at(600.0)
+  world.drag(ball.position, at(600.0, 50.0), 1.0)
+  world.run(1.0)
+  world.let_go()
+  world.run(2.0)
+  expect world.refusals == 0
+  before - world.depth_at(600.0)
+}
+
+test "a bowling ball sinks into a soft bag, and hardly marks a pumped one" {
+  expect depth_of_drop(false) > 50.0
+  expect depth_of_drop(true) < 15.0
+}
+
+// This adds up angles, so it shares nothing with the bag's own way of telling inside from outside.
+fn is_wound_around(cover: [Vector], point: Vector) -> Bool {
+  var turned = 0.0
+  for i, knot in cover {
+    (from, to) = (knot - point, cover[(i + 1) % cover.size] - point)
+    turned += from.turned().dot(to).atan2(from.dot(to))
+  }
+
+  turned.abs() > pi
+}
+
+fn cramped_room() -> World {
+  walls = [
+    area(-300.0, 600.0, 1300.0, 900.0),
+    area(-300.0, -300.0, 1300.0, 20.0),
+    area(-300.0, -300.0, 20.0, 900.0),
+    area(1000.0, -300.0, 1300.0, 900.0),
+    area(600.0, -300.0, 660.0, 490.0),
+  ]
+
+  contents =
+    Thing.all.map(thing => Placed { thing, position: at(100.0 + 120.0 * F64(Int(thing)), 100.0) })
+  World(walls.map(it => Wall { area: it }), at(300.0, 450.0), 500, contents: contents)
+}
+
+fn World.do_something_rough(edit self, edit rng: random.Rng, may_unzip: Bool) {
+  anywhere = at(rng.float() * 1200.0 - 100.0, rng.float() * 800.0 - 100.0)
+  on_cover = @bag.cover[rng.below(@bag.cover.size)]
+  if rng.chance(0.4) { @let_go() }
+  match rng.below(10) {
+    0 => @set_pumping(not @air.is_pumping)
+    1 | 2 if may_unzip => @set_zipped(not @zip.is_closing)
+    3 => @press(@placed()[rng.below(Thing.all.size)].position)
+    4 | 5 => @press(on_cover)
+    else => @press(anywhere)
+  }
+}
+
+// The bag would refuse a bad tick anyway. This shows that the physics doesn't lean on that, which
+// the player would feel as a stutter.
+test "rough play never strains the rules" {
+  set_time_limit(120s)
+  seed = each(0..6)
+  may_unzip = seed % 2 == 0
+  var world = cramped_room(), rng = random.new(seed)
+  for _ in 0..40 {
+    world.do_something_rough(edit rng, may_unzip)
+    world.run(rng.float() * 0.8)
+    inside = world.bag.beads.count(bead => is_wound_around(world.bag.cover, bead.position))
+    expect inside == world.bag.inside_count() and inside + world.bag.spilled_count() == 500
+    expect may_unzip or inside == 500
+    expect world.bag.beads.all(bead => area(20.0, 20.0, 1000.0, 600.0).has(bead.position))
+  }
+
+  expect world.refusals == 0
+}
+
+test "a zipper that's closed on a heap of beads still shuts" {
+  var world = settled_world()
+  world.pour(each(1.0, 1.5, 2.5))
+  world.let_go()
+  world.run(1.0)
+  world.set_zipped(true)
+  world.run(0.7)
+  expect world.bag.is_zipped and world.refusals == 0
 }
