@@ -12,6 +12,7 @@ const eagerness = 14.0
 const firmness = 8000.0
 const tether_stiffness = 5e4
 const tether_damping = 40.0
+const wrist_damping = 2000.0
 
 // The hand can lift nearly three sofas, but it's gentler with a few loose beads.
 const full_strength = 1400.0 * gravity
@@ -73,4 +74,24 @@ pub fn Hand.act(self, edit bodies: [Body], pointer: Vector) {
   }
 
   bodies[@palm].force += on_palm
+  @steady(edit bodies)
+}
+
+// The wrist resists turning, so a stiff bag swings slowly into place and doesn't flail.
+fn Hand.steady(self, edit bodies: [Body]) {
+  if @tethers.size < 2 { return }
+  var middle = Vector {}
+  for tether in @tethers { middle += bodies[tether.body].position / F64(@tethers.size) }
+
+  var momentum = 0.0, inertia = 1.0
+  for tether in @tethers {
+    arm = bodies[tether.body].position - middle
+    momentum += arm.turned().dot(bodies[tether.body].velocity)
+    inertia += arm.dot(arm)
+  }
+
+  for tether in @tethers {
+    edit held = bodies[tether.body]
+    held.force -= (held.position - middle).turned() * (wrist_damping * momentum / inertia)
+  }
 }

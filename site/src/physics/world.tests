@@ -131,6 +131,14 @@ test "a pumped bag keeps its shape when it's hoisted, and a soft one doesn't" {
   expect deformation(locked, pumped.bag) < 5.0 and pumped.refusals == 0
 }
 
+test "a pumped bag that's carried near its middle stays the right way up" {
+  var world = settled_world()
+  world.pump_out()
+  world.drag(at(615.0, 530.0), at(615.0, 200.0), 1.0)
+  world.drag(at(615.0, 200.0), at(900.0, 200.0), 1.0)
+  expect (world.tip(at(1.0, 0.0)).y - world.tip(at(-1.0, 0.0)).y).abs() < 150.0
+}
+
 test "pumping keeps the hollow that the bag was given" {
   var world = settled_world()
   world.drag(at(600.0, 300.0), at(600.0, 545.0), 1.0)

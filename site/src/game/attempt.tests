@@ -1,0 +1,157 @@
+// Each job is played through as its advice says, and then in a way that mustn't count.
+import ../rules/vector { at }
+
+fn Attempt.wait(edit self, seconds: F64) {
+  for _ in 0..(seconds * F64(ticks_a_second)).to_int_clamped() { @tick() }
+}
+
+fn begin(job: Job) -> Attempt {
+  var attempt = Attempt(job)
+  attempt.wait(1.5)
+  attempt
+}
+
+// Grips at the first point, takes a second and a half to reach each of the others, and holds on.
+fn Attempt.hold_along(edit self, path: [Vector]) {
+  for leg in 1..path.size {
+    for done in 0..90 {
+      @obey(:press(path[leg - 1] + (path[leg] - path[leg - 1]) * (F64(done) / 90.0)))
+      @tick()
+    }
+  }
+
+  @wait(0.5)
+}
+
+fn Attempt.drag(edit self, path: [Vector]) {
+  @hold_along(path)
+  @obey(:let_go)
+  @wait(1.0)
+}
+
+fn Attempt.pump(edit self) {
+  @obey(:set_pumping(true))
+  @wait(2.1)
+}
+
+// The bead in the bag that's furthest in a direction.
+fn Attempt.tip(self, x: F64, y: F64) -> Vector {
+  inside = @room.bag.beads.filter(bead => bead.is_inside).map(bead => bead.position)
+  inside.max_by(it => it.dot(at(x, y))) else panic("the bag has beads")
+}
+
+// Waits long enough for the zipper to close, and then for the checklist to be held.
+fn Attempt.ends_done(edit self) -> Bool {
+  @wait(2.5)
+  @is_done() and @room.refusals == 0
+}
+
+test "no job does itself" {
+  var attempt = begin(each(Job.all))
+  expect not attempt.ends_done() and attempt.room.refusals == 0
+}
+
+test "the sofa goes through the doorway, and counts once it's let go" {
+  var attempt = begin(:doorway)
+  attempt.drag([attempt.tip(1.0, 0.0), at(800.0, 730.0), at(1450.0, 730.0)])
+  attempt.hold_along([attempt.tip(-1.0, 0.0), at(1000.0, 730.0)])
+  expect not attempt.ends_done() and attempt.met == [true, true, false]
+  attempt.obey(:let_go)
+  expect attempt.ends_done()
+
+  attempt.hold_along([attempt.tip(-1.0, 0.0), at(500.0, 730.0)])
+  expect attempt.is_done()
+}
+
+test "a pumped sofa sticks in the doorway" {
+  var attempt = begin(:doorway)
+  attempt.pump()
+  attempt.drag([attempt.tip(1.0, 0.0), at(800.0, 730.0), at(1450.0, 730.0)])
+  expect attempt.tip(-1.0, 0.0).x < 630.0 and not attempt.ends_done()
+}
+
+test "the sofa goes round the corner" {
+  var attempt = begin(:corner)
+  attempt.drag([attempt.tip(1.0, 0.0), at(1100.0, 270.0), at(1100.0, 720.0)])
+  attempt.drag([attempt.tip(0.0, -1.0), at(1100.0, 500.0)])
+  expect not attempt.is_done()
+  attempt.drag([attempt.tip(-1.0, 1.0), at(600.0, 720.0), at(60.0, 720.0)])
+  expect attempt.ends_done()
+}
+
+test "the sofa carries four things, and one on the floor doesn't count" {
+  var attempt = begin(:cargo)
+  for number, x in [640.0, 760.0, 860.0, 1250.0] {
+    attempt.drag([attempt.room.placed()[number].position, at(1000.0, 200.0), at(x, 400.0)])
+  }
+
+  expect attempt.met == [true, true, true, false, true]
+  attempt.drag([attempt.room.placed()[3].position, at(1000.0, 400.0), at(710.0, 520.0)])
+  expect attempt.ends_done()
+}
+
+test "a sofa that's cast in the pit stands on end, until the valve is opened" {
+  var attempt = begin(:on_end)
+  attempt.drag([attempt.tip(1.0, 0.0), at(740.0, 450.0), at(740.0, 750.0)])
+  attempt.drag([attempt.tip(-1.0, -1.0), at(720.0, 150.0), at(740.0, 350.0)])
+  attempt.pump()
+  attempt.drag([attempt.tip(0.0, -1.0), at(740.0, 50.0), at(1150.0, 50.0), at(1150.0, 170.0)])
+  expect attempt.ends_done()
+
+  attempt.wait(5.0)
+  expect attempt.tip(0.0, -1.0).y < 200.0
+  attempt.obey(:set_pumping(false))
+  attempt.wait(3.0)
+  expect attempt.tip(0.0, -1.0).y > 280.0
+}
+
+test "an arch from the carpet roll spans the mouse's door" {
+  var attempt = begin(:arch)
+  attempt.drag([attempt.tip(1.0, 0.0), at(680.0, 550.0), at(1030.0, 720.0)])
+  attempt.pump()
+  attempt.drag([at(700.0, 620.0), at(700.0, 480.0), at(1155.0, 480.0), at(1155.0, 630.0)])
+  expect attempt.ends_done()
+}
+
+test "a flat sofa blocks the mouse's door" {
+  var attempt = begin(:arch)
+  attempt.pump()
+  attempt.drag([at(290.0, 690.0), at(290.0, 480.0), at(1155.0, 480.0), at(1155.0, 690.0)])
+  expect not attempt.ends_done() and attempt.met == [true, false, true, true]
+}
+
+test "a stiff sofa bridges the stairwell with the cat, and a soft one falls in" {
+  var attempt = begin(:bridge)
+  attempt.drag([at(320.0, 250.0), at(320.0, 440.0)])
+  attempt.pump()
+  attempt.drag([at(320.0, 470.0), at(400.0, 420.0), at(800.0, 420.0), at(800.0, 470.0)])
+  attempt.drag([at(1360.0, 204.0), at(800.0, 200.0), at(800.0, 350.0)])
+  expect attempt.ends_done()
+
+  attempt.obey(:set_pumping(false))
+  attempt.wait(3.0)
+  expect attempt.tip(0.0, 1.0).y > 740.0
+}
+
+// Pours until this many beads are out, and then closes the zipper.
+fn poured(beads: Int) -> Attempt {
+  var attempt = begin(:pour)
+  attempt.drag([at(320.0, 470.0), at(600.0, 480.0)])
+  attempt.obey(:set_zipped(false))
+  attempt.obey(:press(attempt.tip(-1.0, 0.0)))
+  for ticks in 0..900 {
+    if attempt.room.bag.spilled_count() >= beads { break }
+    attempt.obey(:press(at(min(400.0 + F64(ticks), 800.0), max(500.0 - F64(ticks) * 1.5, 50.0))))
+    attempt.tick()
+  }
+
+  attempt.obey(:set_zipped(true))
+  attempt
+}
+
+test "the neighbors take the right number of beads, and no fewer or more" {
+  beads = each(100, 215, 330)
+  var attempt = poured(beads)
+  expect attempt.ends_done() == (beads == 215)
+  expect attempt.room.bag.spilled_count() >= beads
+}

@@ -1,0 +1,59 @@
+// The conditions that a job can ask for.
+import ../physics/shapes { Area }
+import ../physics/sewing { knot_radius }
+import ../physics/things { Thing }
+import ../physics/world { World }
+import ../rules/vector { Vector }
+
+pub type Check =
+  | is_within(Area)
+  | reaches_above(y: F64)
+  | spans(Area)
+  | carries(Thing, place: Area)
+  | holds_at_least(beads: Int)
+  | has_spilled_into(Area, least: Int, most: Int)
+  | is_locked
+  | is_zipped
+  | is_let_go
+
+pub fn Check.is_met(self, room: World) -> Bool {
+  match self {
+    :is_within(place) => room.bag.cover.all(knot => place.has(knot))
+    :reaches_above(y) => room.bag.beads.any(bead => bead.is_inside and bead.position.y < y)
+    :spans(place) => spans(room.bag.cover, place)
+    :carries(thing, place) => carries(room, thing, place)
+    :holds_at_least(beads) => room.bag.inside_count() >= beads
+    :has_spilled_into(place, least, most) => least <= spilled_into(room, place) <= most
+    :is_locked => room.air.vacuum == 1.0
+    :is_zipped => room.bag.is_zipped
+    :is_let_go => room.palm() is none
+  }
+}
+
+pub fn spilled_into(room: World, place: Area) -> Int {
+  room.bag.beads.count(bead => not bead.is_inside and place.has(bead.position))
+}
+
+// The cover goes over the place from one side to the other, and is never in it or under it.
+fn spans(cover: [Vector], place: Area) -> Bool {
+  cover.any(knot => knot.x < place.left)
+    and cover.any(knot => knot.x > place.right)
+    and cover.all(knot => knot.y < place.top or not place.left <= knot.x <= place.right)
+}
+
+// The thing lies on the cover, or on other things that are over it, and touches no floor or shelf.
+fn carries(room: World, thing: Thing, place: Area) -> Bool {
+  placed = room.placed().first_where(it => it.thing == thing) else return false
+  middle = placed.position
+  touching = thing.radius + 2.0
+  below = room.bag.cover.filter(knot => knot.y > middle.y and (knot.x - middle.x).abs() < touching)
+  is_on_cover = below.any(knot => knot.distance_to(middle) < touching + knot_radius)
+  is_on_heap = not below.is_empty()
+    and room.placed().any(
+      it => it.position.y > middle.y
+        and it.position.distance_to(middle) < touching + it.thing.radius
+    )
+  place.has(middle)
+    and (is_on_cover or is_on_heap)
+    and room.walls.all(wall => wall.distance_to(middle) > touching)
+}
