@@ -12,7 +12,8 @@
   --panel-width: 19rem;
 }
 
-body { background: var(--kraft); color: var(--ink) }
+html, body, .page { background: var(--kraft); color: var(--ink) }
+h1, h2, .page p { margin: 0 }
 
 /* The picture is as large as it can be while all of it fits in the window. */
 .page { max-width: max(60rem, (100dvh - 6.5rem) * 1.78 + var(--panel-width) + 3rem); margin: 0 auto; padding: 0.75rem 1rem }
@@ -20,11 +21,33 @@ body { background: var(--kraft); color: var(--ink) }
 h1 { font-size: 1.45rem; white-space: nowrap }
 
 .game { display: grid; grid-template-columns: minmax(0, 1fr) var(--panel-width); gap: 1rem; align-items: start }
-canvas { display: block; width: 100%; border-radius: 14px; touch-action: none; user-select: none }
+.stage { position: relative }
+#room { display: grid; overflow: hidden; border-radius: 14px; box-shadow: 0 2px 10px rgb(58 42 38 / 0.3); touch-action: none; user-select: none; -webkit-user-select: none }
+canvas { grid-area: 1 / 1; width: 100%; pointer-events: none }
+
+[role=tablist] { max-width: 100%; overflow-x: auto; border: 0; box-shadow: none; gap: 0.15rem }
+[role=tab] { padding: 0.4rem 0.7rem; border: 0; border-radius: 999px; box-shadow: none; color: var(--ink); white-space: nowrap }
+[role=tab][aria-selected=true] { background: var(--ink); color: var(--paper) }
+.finished { display: inline-flex; padding: 1px; border-radius: 50%; background: #2f7d4f; color: white }
+
+.stamp-place { position: absolute; inset: 6% 0 auto; display: grid; justify-content: center; pointer-events: none }
+.stamp { display: flex; align-items: center; gap: 1rem; padding: 0.6rem 0.7rem 0.6rem 1.1rem; border: 3px solid #2f7d4f; border-radius: 14px; background: var(--paper); box-shadow: 0 4px 16px rgb(58 42 38 / 0.3); rotate: -1.5deg; animation: stamp 0.3s cubic-bezier(0.3, 1.6, 0.6, 1) }
+.stamp strong { font: 700 clamp(1rem, 2.4vw, 1.7rem) var(--font-heading); color: #2f7d4f }
+.stamp button { pointer-events: auto }
+@keyframes stamp { from { scale: 1.8; opacity: 0 } }
+@media (prefers-reduced-motion: reduce) { .stamp { animation: none } }
 
 aside { display: grid; gap: 0.65rem }
 aside section { display: grid; gap: 0.6rem; padding: 0.8rem 0.9rem; border-radius: 14px; background: var(--paper); box-shadow: 0 1px 2px rgb(58 42 38 / 0.18) }
 aside section > button { min-height: 2.5rem; font-weight: 600 }
+
+.job header { display: flex; align-items: center; justify-content: space-between; margin-right: -0.4rem }
+.job h2 { font: 700 1.1rem var(--font-heading) }
+.job ul { display: grid; gap: 0.3rem; margin: 0; padding: 0; list-style: none }
+.job li { display: flex; align-items: center; gap: 0.5rem; font-weight: 500 }
+.tick { display: grid; flex: none; place-content: center; width: 1.2rem; height: 1.2rem; border: 2px solid #a8977f; border-radius: 5px }
+.met .tick { border-color: #2f7d4f; background: #2f7d4f; color: white }
+.job progress { width: 100%; height: 0.35rem; --primary: #2f7d4f }
 
 .readout { display: flex; align-items: center; gap: 0.8rem }
 .readout p { display: grid }

@@ -1,4 +1,6 @@
 import site
+import widgets/tabs
+import ./clipboard { Checklist, JobTabs }
 import ./controls { Beads, Pump }
 import ./stage { Stage }
 
@@ -6,10 +8,13 @@ const config = site.Config { base: "./", wasm: ["site/src/engine"] }
 
 view Page() {
   <main class="page light">
-    <header><h1>"Beanbag Through the Doorway"</h1></header>
-    <div class="game">
+    <header>
+      <h1>"Beanbag Through the Doorway"</h1>
+      <JobTabs/>
+    </header>
+    <tabs.Panel id="jobs" class="game">
       <Stage/>
-      <aside><Pump/><Beads/></aside>
-    </div>
+      <aside><Checklist/><Pump/><Beads/></aside>
+    </tabs.Panel>
   </main>
 }

@@ -1,31 +1,40 @@
-import test_tabs { BrowserTab, TestColor, css, open_tab, wait }
+import test_tabs { BrowserTab, css, open_tab, role, wait }
+import ./helpers { color, counts, drag, hold_along, is_drawn, met_items, open_job, point }
 
 with test_tabs
 
-// The tests name places in the picture's own units, whatever size it's shown at.
-fn scale_of(tab: BrowserTab) -> F64 { tab.bounding_box(css("canvas")).width / 1200.0 }
-
-fn point(tab: BrowserTab, x: F64, y: F64) {
-  tab.point_at(css("canvas"), x * scale_of(tab), y * scale_of(tab))
-}
-
-fn color(tab: BrowserTab, x: F64, y: F64) -> TestColor {
-  tab.color_at(css("canvas"), x * scale_of(tab), y * scale_of(tab))
-}
-
-test "the sofa drops to the floor, and can be dragged along it" {
-  tab = open_tab("/")
-  wait(3s)
-  wall = color(tab, 20.0, 20.0)
-  expect color(tab, 450.0, 590.0) != wall and color(tab, 1050.0, 590.0) == wall
-
-  point(tab, 800.0, 590.0)
-  tab.pointer_down()
-  point(tab, 1190.0, 590.0)
+fn pour_through_doorway(tab: BrowserTab) {
+  drag(tab, [(560.0, 750.0), (800.0, 730.0), (1450.0, 730.0)])
+  drag(tab, [(800.0, 740.0), (1150.0, 740.0)])
   wait(2s)
-  tab.pointer_up()
-  wait(1s)
-  expect color(tab, 450.0, 590.0) == wall and color(tab, 1050.0, 590.0) != wall
+}
+
+test "the first job is ticked off as it's done, and stays done after a reload" {
+  tab = open_job("Doorway")
+  expect is_drawn(tab, 320.0, 720.0) and not is_drawn(tab, 1200.0, 720.0)
+  expect met_items(tab) == ["At least 450 beads inside", "Hands off"]
+  expect not tab.is_visible("Job done!") and tab.count(css(".finished")) == 0
+
+  pour_through_doorway(tab)
+  expect is_drawn(tab, 1200.0, 720.0) and not is_drawn(tab, 320.0, 720.0)
+  expect met_items(tab).size == 3 and tab.is_visible("Job done!")
+
+  tab.click("Next: Round the corner")
+  wait(2s)
+  expect tab.texts(css("h2")) == ["Round the corner"] and not tab.is_visible("Job done!")
+  expect is_drawn(tab, 340.0, 290.0)
+
+  tab.reload()
+  expect tab.count(css(".finished")) == 1 and tab.is_visible(role(:tab, "Doorway (done)"))
+}
+
+test "finishing the last job that's left leads to free play" {
+  tab = open_job("Doorway")
+  tab.store(:local, "progress", `{"finished":["corner","cargo","on_end","arch","bridge","pour"]}`)
+  pour_through_doorway(tab)
+  expect tab.is_visible("All moved in!")
+  tab.click("Next: Home at last")
+  expect tab.texts(css("h2")) == ["Home at last"] and tab.count(css(".job li")) == 0
 }
 
 test "the pump draws out the air, and the valve lets it back" {
@@ -46,29 +55,42 @@ test "the pump draws out the air, and the valve lets it back" {
   expect tab.texts(css(".pump .reading")) == ["0%"] and tab.is_visible("Soft")
 }
 
-// The beads inside, those spilled, and their sum.
-fn counts(tab: BrowserTab) -> List<Int> {
-  tab.texts(css(".beads dd")).filter_map(text => text.to_int())
-}
-
-test "beads spill only once the zipper is open, and all of them are still counted" {
-  tab = open_tab("/")
-  wait(2s)
-  point(tab, 370.0, 590.0)
-  tab.pointer_down()
-  point(tab, 600.0, 20.0)
-  wait(2s)
+test "beads spill only once the zipper is open, and the box counts those that land in it" {
+  tab = open_job("Pour")
+  drag(tab, [(320.0, 470.0), (600.0, 480.0)])
   expect counts(tab) == [500, 0, 500]
 
-  // The bag is hanging with its zipper low down.
-  tab.press_in("Open the zipper", "enter")
+  tab.click("Open the zipper")
   wait(3s)
   expect tab.is_disabled("Zip it up to pump")
-  [inside, spilled, total] = counts(tab) else panic("there are three counts")
-  expect spilled > 10 and inside == 500 - spilled and total == 500
-
-  tab.pointer_up()
   tab.click("Zip it up")
-  wait(100ms)
+  wait(2s)
   expect tab.is_enabled("Pump out the air")
+
+  [inside, spilled, total] = counts(tab) else panic("there are three counts")
+  expect spilled > 50 and inside == 500 - spilled and total == 500
+  expect tab.texts(css(".job li"))[0] == "200 to 260 beads in the box (now {spilled})"
+}
+
+test "a heavy thing is drawn where it's dropped, and is ticked off" {
+  tab = open_job("Cargo")
+  ball = color(tab, 232.0, 258.0)
+  expect ball.b > ball.r + 40
+  drag(tab, [(250.0, 264.0), (750.0, 200.0)])
+  wait(1s)
+  expect not is_drawn(tab, 232.0, 258.0)
+  expect met_items(tab) == ["Bowling ball", "Hands off"]
+}
+
+test "restarting puts everything back, even in the middle of a drag" {
+  tab = open_job("Doorway")
+  tab.click("Open the zipper")
+  hold_along(tab, [(100.0, 750.0), (400.0, 100.0)])
+  expect counts(tab)[1] > 0
+
+  tab.press_in("Restart", "enter")
+  point(tab, 320.0, 700.0)
+  wait(2s)
+  expect counts(tab) == [500, 0, 500] and tab.is_visible("Open the zipper")
+  expect met_items(tab).has("Hands off") and is_drawn(tab, 320.0, 720.0)
 }

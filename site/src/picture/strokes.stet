@@ -10,9 +10,26 @@ pub const ink = "#3a2a26"
 
 pub fn fill_box(pen: Pen, box: Area, color: Str, rounding: F64 = 0.0) {
   pen.begin_path()
+  add_box(pen, box, rounding)
+  fill_with(pen, color)
+}
+
+pub fn add_box(pen: Pen, box: Area, rounding: F64) {
   pen.round_rect(box.left, box.top, box.width(), box.height(), rounding)
+}
+
+pub fn draw_dots(pen: Pen, origin: Vector, offsets: [Vector], radius: F64, color: Str) {
+  pen.begin_path()
+  for offset in offsets { add_circle(pen, origin + offset, radius) }
+  fill_with(pen, color)
+}
+
+pub fn write(pen: Pen, words: Str, middle: Vector, size: Int, color: Str) {
+  pen.font = "700 {size}px 'Trebuchet MS', system-ui, sans-serif"
+  pen.text_align = :center
+  pen.text_baseline = :middle
   pen.fill_style = color
-  pen.fill()
+  pen.fill_text(words, middle.x, middle.y)
 }
 
 pub fn add_circle(pen: Pen, center: Vector, radius: F64) {

@@ -1,0 +1,55 @@
+// The page tests name places in the room's own units, whatever size it's shown at.
+import test_tabs { BrowserTab, TestColor, css, open_tab, role, wait }
+
+fn scale_of(tab: BrowserTab) -> F64 { tab.bounding_box(css("#room")).width / 1500.0 }
+
+// Opens the page at a job, and waits for the sofa to settle.
+pub fn open_job(label: Str) -> BrowserTab {
+  tab = open_tab("/")
+  tab.set_frame_rate(20)
+  tab.click(role(:tab, label))
+  wait(2s)
+  tab
+}
+
+pub fn point(tab: BrowserTab, x: F64, y: F64) {
+  tab.point_at(css("#room"), x * scale_of(tab), y * scale_of(tab))
+}
+
+pub fn touch(tab: BrowserTab, finger: Int, x: F64, y: F64) {
+  tab.finger_down(css("#room"), x * scale_of(tab), y * scale_of(tab), finger: finger)
+}
+
+pub fn slide(tab: BrowserTab, finger: Int, x: F64, y: F64) {
+  tab.finger_move(css("#room"), x * scale_of(tab), y * scale_of(tab), finger: finger)
+}
+
+// Presses at the first point, pauses at each of the others, and holds on.
+pub fn hold_along(tab: BrowserTab, path: [(F64, F64)]) {
+  point(tab, path[0].0, path[0].1)
+  tab.pointer_down()
+  for (x, y) in path[1..] {
+    point(tab, x, y)
+    wait(1.5s)
+  }
+}
+
+pub fn drag(tab: BrowserTab, path: [(F64, F64)]) {
+  hold_along(tab, path)
+  tab.pointer_up()
+  wait(1s)
+}
+
+pub fn color(tab: BrowserTab, x: F64, y: F64) -> TestColor {
+  tab.color_at(css(".moving"), x * scale_of(tab), y * scale_of(tab))
+}
+
+// Whether the sofa, a thing or the hand is drawn here.
+pub fn is_drawn(tab: BrowserTab, x: F64, y: F64) -> Bool { color(tab, x, y).a == 255 }
+
+// The beads inside, those spilled, and their sum.
+pub fn counts(tab: BrowserTab) -> List<Int> {
+  tab.texts(css(".beads dd")).filter_map(text => text.to_int())
+}
+
+pub fn met_items(tab: BrowserTab) -> List<Text> { tab.texts(css(".job li.met")) }

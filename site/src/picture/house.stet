@@ -1,0 +1,101 @@
+// Draws a job's room, as a slice through the house. Nothing here moves, so it's drawn only once.
+import browser
+import ../game/jobs { Job }
+import ../game/rooms { Fixture, floor_y, height, shell, width }
+import ../physics/shapes { Area, area }
+import ../rules/vector { at }
+import ./marks { draw_marks }
+import ./strokes { Pen, add_box, add_circle, add_line, fill_box, fill_with, ink, stroke_with }
+
+table wallpaper(job: Job) -> Str {
+  :doorway   => "#d5e5d8"
+  :corner    => "#d3e1ea"
+  :cargo     => "#e9e2c9"
+  :on_end    => "#dfd9ea"
+  :arch      => "#f1dcd6"
+  :bridge    => "#cfe4e2"
+  :pour      => "#dde6c8"
+  :free_play => "#f3e2bd"
+}
+
+pub fn draw_house(pen: Pen, job: Job) {
+  fill_box(pen, area(0.0, 0.0, width, height), wallpaper(job))
+  for stripe in 0..25 {
+    left = F64(stripe) * 60.0 + 15.0
+    fill_box(pen, area(left, 0.0, left + 30.0, height), "rgb(255 255 255 / 0.22)")
+  }
+
+  fill_box(pen, area(0.0, floor_y - 26.0, width, floor_y), "#fbf6ea")
+  draw_marks(pen, job)
+  for fixture in job.room.fixtures { draw_furniture(pen, fixture) }
+  draw_brickwork(pen, (shell() + job.room.fixtures).filter(it => it.material == :plaster))
+}
+
+// All the edges are drawn before any of the bricks, so walls that overlap look like one.
+fn draw_brickwork(pen: Pen, fixtures: [Fixture]) {
+  pen.save()
+  pen.begin_path()
+  for it in fixtures { add_box(pen, it.wall.area, it.wall.rounding) }
+  pen.shadow_color = "rgb(58 42 38 / 0.35)"
+  pen.shadow_blur = 28
+  fill_with(pen, ink)
+  pen.restore()
+
+  pen.save()
+  pen.begin_path()
+  for it in fixtures {
+    add_box(pen, it.wall.area.grown_by(-7.0), it.wall.rounding - 7.0)
+  }
+
+  fill_with(pen, "#6d5148")
+  pen.clip()
+  pen.begin_path()
+  for course in 0..30 {
+    y = F64(course) * 28.0 + 2.0
+    add_line(pen, at(0.0, y), at(width, y))
+    for brick in 0..24 {
+      x = F64(brick) * 64.0 + F64(course % 2) * 32.0
+      add_line(pen, at(x, y), at(x, y + 28.0))
+    }
+  }
+
+  stroke_with(pen, "#5c433c", 2.5)
+  pen.restore()
+}
+
+fn draw_furniture(pen: Pen, fixture: Fixture) {
+  box = fixture.wall.area
+  match fixture.material {
+    :plaster => {}
+    :plank => draw_outlined(pen, box, "#b9824f")
+    :cardboard => draw_carton(pen, box)
+    :carpet_roll => draw_carpet_roll(pen, box)
+  }
+}
+
+fn draw_outlined(pen: Pen, box: Area, color: Str) {
+  fill_box(pen, box, ink, 10.0)
+  fill_box(pen, box.grown_by(-4.0), color, 6.0)
+}
+
+fn draw_carton(pen: Pen, box: Area) {
+  draw_outlined(pen, box, "#cf9f66")
+  if box.width() < 100.0 { return }
+  middle = box.middle().x
+  fill_box(pen, area(middle - 14.0, box.top + 4.0, middle + 14.0, box.top + 56.0), "#ecd3a5")
+  fill_box(
+    pen,
+    area(box.left + 22.0, box.bottom - 62.0, box.left + 84.0, box.bottom - 30.0),
+    "#fbf6ea",
+    3.0,
+  )
+}
+
+fn draw_carpet_roll(pen: Pen, box: Area) {
+  for turn in 0..7 {
+    pen.begin_path()
+    add_circle(pen, box.middle(), box.width() / 2.0 - 2.0 - F64(turn) * 17.0)
+    fill_with(pen, if turn % 2 == 0 { "#3f7f93" } else { "#e9d5ad" })
+    stroke_with(pen, ink, if turn == 0 { 4.0 } else { 1.5 })
+  }
+}
