@@ -105,7 +105,7 @@ test "a sofa that's cast in the pit stands on end, until the valve is opened" {
   expect attempt.tip(0.0, -1.0).y > 280.0
 }
 
-test "an arch from the carpet roll spans the mouse's door" {
+test "an arch from the rainbow spans the mouse's door" {
   var attempt = begin(:arch)
   attempt.drag([attempt.tip(1.0, 0.0), at(680.0, 550.0), at(1030.0, 720.0)])
   attempt.pump()

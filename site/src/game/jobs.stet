@@ -6,7 +6,7 @@ import ./rooms { Room, carton, floor_y, whole_room }
 
 pub table Job | label: Str  | title: Str             | room: Room {
   doorway     | "Doorway"   | "Through the doorway"  | rooms.front_room
-  corner      | "Corner"    | "Round the corner"     | rooms.back_stairs
+  corner      | "Corner"    | "Round the corner"     | rooms.back_hall
   cargo       | "Cargo"     | "Pile it on"           | rooms.loading_bay
   on_end      | "On end"    | "Stand it on end"      | rooms.tall_hall
   arch        | "Arch"      | "Mind the mouse"       | rooms.nursery
@@ -17,10 +17,10 @@ pub table Job | label: Str  | title: Str             | room: Room {
 
 pub table Job.advice(self) -> Str {
   :doorway   => "It will never fit, so pour it through. Drag one end under the door frame, then go back for the rest."
-  :corner    => "Work it down the back stairs. Where the beads wedge, let go and shove them from behind."
+  :corner    => "Work it along the back hall and down. Where the beads wedge, let go and shove them from behind."
   :cargo     => "Everything has to ride on the sofa. Drop each thing from a height, and it digs its own seat."
   :on_end    => "Pour the sofa into the pit and pump out the air. It comes out in the shape of the hole."
-  :arch      => "Drape the sofa over the carpet roll and pump. Then carry it by its middle to the mouse's door."
+  :arch      => "Drape the sofa over the rainbow and pump. Then carry it by its middle to the mouse's door."
   :bridge    => "A stiff sofa spans the stairwell, but a cat rolls off. Punch her a hollow before you pump."
   :pour      => "The neighbors need beads. Hang the zipper over their box, open it, and close it in time."
   :free_play => "Nothing left to carry. Sculpt it, lock it, drop things on it, or spill the lot and scoop it back."

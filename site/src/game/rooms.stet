@@ -11,7 +11,7 @@ pub const landing_y = 510.0
 pub const whole_room = area(24.0, 24.0, width - 24.0, floor_y)
 pub const bead_count = 500
 
-pub type Material = plaster | plank | carpet_roll | cardboard
+pub type Material = plaster | plank | rainbow | cardboard
 pub data Fixture { wall: Wall, material: Material }
 pub data Room { fixtures: List<Fixture>, sofa_at: Vector, contents: List<Placed> = [] }
 
@@ -46,12 +46,14 @@ fn resting(thing: Thing, x: F64, surface_y: F64) -> Placed {
 // A new sofa is dropped from just above the floor.
 fn sofa_over(x: F64, surface_y: F64) -> Vector { at(x, surface_y - 135.0) }
 
+pub const lintel = area(630.0, -100.0, 700.0, floor_y - 128.0)
+
 pub const front_room = Room {
-  fixtures: [plaster(630.0, -100.0, 700.0, floor_y - 128.0)],
+  fixtures: [plaster(lintel.left, lintel.top, lintel.right, lintel.bottom)],
   sofa_at: sofa_over(320.0, floor_y),
 }
 
-pub const back_stairs = Room {
+pub const back_hall = Room {
   fixtures: [
     plaster(-100.0, 350.0, 900.0, 410.0),
     plaster(780.0, 350.0, 1000.0, floor_y - 170.0, rounding: 60.0),
@@ -84,7 +86,7 @@ pub const nursery = Room {
   fixtures: [
     Fixture {
       wall: Wall { area: area(570.0, floor_y - 110.0, 830.0, floor_y + 150.0), rounding: 130.0 },
-      material: :carpet_roll,
+      material: :rainbow,
     },
   ],
   sofa_at: sofa_over(290.0, floor_y),

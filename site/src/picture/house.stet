@@ -4,6 +4,7 @@ import ../game/jobs { Job }
 import ../game/rooms { Fixture, floor_y, height, shell, width }
 import ../physics/shapes { Area, area }
 import ../rules/vector { at }
+import ./decor { draw_decor, draw_open_door }
 import ./marks { draw_marks }
 import ./strokes { Pen, add_box, add_circle, add_line, fill_box, fill_with, ink, stroke_with }
 
@@ -26,7 +27,12 @@ pub fn draw_house(pen: Pen, job: Job) {
   }
 
   fill_box(pen, area(0.0, floor_y - 26.0, width, floor_y), "#fbf6ea")
+  draw_decor(pen, job)
   draw_marks(pen, job)
+  if job == :doorway {
+    draw_open_door(pen, rooms.lintel.right, rooms.lintel.bottom, floor_y - 12.0)
+  }
+
   for fixture in job.room.fixtures { draw_furniture(pen, fixture) }
   draw_brickwork(pen, (shell() + job.room.fixtures).filter(it => it.material == :plaster))
 }
@@ -69,7 +75,7 @@ fn draw_furniture(pen: Pen, fixture: Fixture) {
     :plaster => {}
     :plank => draw_outlined(pen, box, "#b9824f")
     :cardboard => draw_carton(pen, box)
-    :carpet_roll => draw_carpet_roll(pen, box)
+    :rainbow => draw_rainbow(pen, box)
   }
 }
 
@@ -91,11 +97,11 @@ fn draw_carton(pen: Pen, box: Area) {
   )
 }
 
-fn draw_carpet_roll(pen: Pen, box: Area) {
-  for turn in 0..7 {
+fn draw_rainbow(pen: Pen, box: Area) {
+  for band, color in ["#b4567c", "#eea64a", "#f3dc7a", "#8dbb7f", "#5f9fbd", "#8a78b8", "#fbf6ea"] {
     pen.begin_path()
-    add_circle(pen, box.middle(), box.width() / 2.0 - 2.0 - F64(turn) * 17.0)
-    fill_with(pen, if turn % 2 == 0 { "#3f7f93" } else { "#e9d5ad" })
-    stroke_with(pen, ink, if turn == 0 { 4.0 } else { 1.5 })
+    add_circle(pen, box.middle(), box.width() / 2.0 - 2.0 - F64(band) * 15.0)
+    fill_with(pen, color)
+    stroke_with(pen, ink, if band == 0 { 4.0 } else { 1.5 })
   }
 }

@@ -16,7 +16,7 @@ pub fn draw_marks(pen: Pen, job: Job) {
       :reaches_above(y) => draw_height_mark(pen, jobs.landing_mat, y)
       :spans(place) => draw_mouse_door(pen, place)
       :carries(_, place) if job == :bridge =>
-        draw_zone(pen, area(place.left, 250.0, place.right, place.bottom), "Cat goes here")
+        draw_zone(pen, area(place.left, 250.0, place.right, place.bottom), "Cat here")
       :has_spilled_into(place, _, _) => draw_open_carton(pen, place)
       else => {}
     }
