@@ -20,7 +20,7 @@ h1, h2, .page p { margin: 0 }
 .page > header { display: flex; flex-wrap: wrap; align-items: center; justify-content: space-between; gap: 0.25rem 1.5rem; margin-bottom: 0.75rem }
 h1 { font-size: 1.45rem; white-space: nowrap }
 
-.game { display: grid; grid-template-columns: minmax(0, 1fr) var(--panel-width); gap: 1rem; align-items: start }
+.game { display: grid; grid-template-columns: minmax(0, 1fr) var(--panel-width); grid-template-rows: auto 1fr; gap: 0.7rem 1rem; align-items: start }
 .stage { position: relative }
 #room { display: grid; overflow: hidden; border-radius: 14px; box-shadow: 0 2px 10px rgb(58 42 38 / 0.3); touch-action: none; user-select: none; -webkit-user-select: none }
 canvas { grid-area: 1 / 1; width: 100%; pointer-events: none }
@@ -37,7 +37,11 @@ canvas { grid-area: 1 / 1; width: 100%; pointer-events: none }
 @keyframes stamp { from { scale: 1.8; opacity: 0 } }
 @media (prefers-reduced-motion: reduce) { .stamp { animation: none } }
 
-aside { display: grid; gap: 0.65rem }
+.game > footer { display: flex; flex-wrap: wrap; align-items: start; justify-content: space-between; gap: 0.5rem 1.5rem }
+.settings { display: flex; flex-wrap: wrap; align-items: center; gap: 0.5rem 1rem }
+.settings label { display: flex; align-items: center; gap: 0.4rem; white-space: nowrap }
+
+aside { grid-area: 1 / 2 / 3; display: grid; gap: 0.65rem }
 aside section { display: grid; gap: 0.6rem; padding: 0.8rem 0.9rem; border-radius: 14px; background: var(--paper); box-shadow: 0 1px 2px rgb(58 42 38 / 0.18) }
 aside section > button { min-height: 2.5rem; font-weight: 600 }
 
@@ -71,4 +75,5 @@ aside section > button { min-height: 2.5rem; font-weight: 600 }
 @media (max-width: 52rem) {
   .page { padding: 0.5rem }
   .game { grid-template-columns: minmax(0, 1fr); gap: 0.65rem }
+  aside { grid-area: 2 / 1 }
 }

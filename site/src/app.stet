@@ -2,6 +2,7 @@ import site
 import widgets/tabs
 import ./clipboard { Checklist, JobTabs }
 import ./controls { Beads, Pump }
+import ./settings { Settings }
 import ./stage { Stage }
 
 const config = site.Config { base: "./", wasm: ["site/src/engine"] }
@@ -14,6 +15,7 @@ view Page() {
     </header>
     <tabs.Panel id="jobs" class="game">
       <Stage/>
+      <footer><Settings/></footer>
       <aside><Checklist/><Pump/><Beads/></aside>
     </tabs.Panel>
   </main>

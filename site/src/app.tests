@@ -55,6 +55,27 @@ test "the pump draws out the air, and the valve lets it back" {
   expect tab.texts(css(".pump .reading")) == ["0%"] and tab.is_visible("Soft")
 }
 
+// How many of a row of pixels across the sofa are the blue of a hard press, and the white of a
+// bead.
+fn blue_and_white(tab: BrowserTab) -> (Int, Int) {
+  row = List.filled_by(40, i => color(tab, 200.0 + F64(i) * 5.0, 745.0))
+  (row.count(it => it.b > it.r + 30), row.count(it => it.g > 200))
+}
+
+test "lines between the beads show only under pressure, and the cover can hide them all" {
+  tab = open_job("Doorway")
+  (soft_blue, soft_white) = blue_and_white(tab)
+  expect soft_blue == 0 and soft_white > 15
+
+  tab.click("Pump out the air")
+  wait(2.5s)
+  expect blue_and_white(tab).0 > 5
+
+  tab.click("See inside")
+  wait(100ms)
+  expect blue_and_white(tab) == (0, 0) and is_drawn(tab, 320.0, 720.0)
+}
+
 test "beads spill only once the zipper is open, and the box counts those that land in it" {
   tab = open_job("Pour")
   drag(tab, [(320.0, 470.0), (600.0, 480.0)])

@@ -7,7 +7,7 @@ import ./game/rooms { bead_count, carton }
 import ./physics/air { Air }
 import ./physics/body { Body }
 import ./physics/things { Placed }
-import ./physics/world { Press }
+import ./physics/world { Press, ticks_a_second }
 import ./physics/zipper { Zipper }
 import ./rules/bag { Bead }
 import ./rules/vector { Vector }
@@ -15,6 +15,7 @@ import ./rules/vector { Vector }
 pub unique type Engine { current: Attempt }
 
 pub data Scene {
+  seconds: F64,
   cover: List<Vector>,
   beads: List<Bead>,
   presses: List<Press>,
@@ -43,6 +44,7 @@ export fn advance(edit engine: Engine, orders: [Order], ticks: u8) -> Scene {
   for _ in 0..ticks { engine.current.tick() }
   room = engine.current.room
   Scene {
+    seconds: F64(engine.current.ticks) / F64(ticks_a_second),
     cover: room.bag.cover,
     beads: room.bag.beads,
     presses: room.presses(),

@@ -10,6 +10,7 @@ import ./picture/sofa { draw_sofa }
 import ./picture/strokes { Pen }
 import ./play
 import ./rules/vector { Vector, at }
+import ./settings
 
 // The canvases have this many pixels for each unit of the room, whatever size they're shown at.
 const sharpness = 1.25
@@ -70,7 +71,7 @@ fn animate(canvas: HTMLCanvasElement) {
 
 fn draw(pen: Pen, scene: Scene) {
   pen.clear_rect(0, 0, width, height)
-  draw_sofa(pen, scene)
+  draw_sofa(pen, scene, settings.is_cut_away, @pointer)
   for placed in scene.placed { draw_thing(pen, placed) }
   if scene.palm is some(palm) { draw_glove(pen, palm, @pointer else palm.position) }
 }

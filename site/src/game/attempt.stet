@@ -12,6 +12,7 @@ pub type Attempt {
   pub readonly room: World,
   checklist: List<Item>,
   pub readonly met: List<Bool> = [],
+  pub readonly ticks: Int = 0,
   pub readonly ticks_held: Int = 0,
 }
 
@@ -33,6 +34,7 @@ pub fn Attempt.obey(edit self, order: Order) {
 
 pub fn Attempt.tick(edit self) {
   @room.tick()
+  @ticks += 1
   if @is_done() { return }
   @met = @checklist.map(it => it.check.is_met(@room))
   @ticks_held = if not @met.is_empty() and not @met.has(false) { @ticks_held + 1 } else { 0 }
