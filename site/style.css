@@ -16,13 +16,14 @@ html, body, .page { background: var(--kraft); color: var(--ink) }
 h1, h2, .page p { margin: 0 }
 
 /* The picture is as large as it can be while all of it fits in the window. */
-.page { max-width: max(60rem, (100dvh - 6.5rem) * 1.78 + var(--panel-width) + 3rem); margin: 0 auto; padding: 0.75rem 1rem }
+.page { max-width: max(60rem, (100dvh - 9.5rem) * 1.78 + var(--panel-width) + 3rem); margin: 0 auto; padding: 0.75rem 1rem }
 .page > header { display: flex; flex-wrap: wrap; align-items: center; justify-content: space-between; gap: 0.25rem 1.5rem; margin-bottom: 0.75rem }
 h1 { font-size: 1.45rem; white-space: nowrap }
 
 .game { display: grid; grid-template-columns: minmax(0, 1fr) var(--panel-width); grid-template-rows: auto 1fr; gap: 0.7rem 1rem; align-items: start }
 .stage { position: relative }
-#room { display: grid; overflow: hidden; border-radius: 14px; box-shadow: 0 2px 10px rgb(58 42 38 / 0.3); touch-action: none; user-select: none; -webkit-user-select: none }
+#room { display: grid; overflow: hidden; border-radius: 14px; box-shadow: 0 2px 10px rgb(58 42 38 / 0.3); cursor: grab; touch-action: none; user-select: none; -webkit-user-select: none }
+#room:active { cursor: grabbing }
 canvas { grid-area: 1 / 1; width: 100%; pointer-events: none }
 
 [role=tablist] { max-width: 100%; overflow-x: auto; border: 0; box-shadow: none; gap: 0.15rem }
@@ -38,6 +39,10 @@ canvas { grid-area: 1 / 1; width: 100%; pointer-events: none }
 @media (prefers-reduced-motion: reduce) { .stamp { animation: none } }
 
 .game > footer { display: flex; flex-wrap: wrap; align-items: start; justify-content: space-between; gap: 0.5rem 1.5rem }
+.hints { margin: 0; padding: 0; list-style: none; line-height: 1.55 }
+.hints .pressed { color: var(--teal) }
+dialog { max-width: 26rem }
+.page dialog p { margin-block: 0.75rem }
 .settings { display: flex; flex-wrap: wrap; align-items: center; gap: 0.5rem 1rem }
 .settings label { display: flex; align-items: center; gap: 0.4rem; white-space: nowrap }
 

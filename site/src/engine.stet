@@ -22,6 +22,8 @@ pub data Scene {
   zip: Zipper,
   placed: List<Placed>,
   palm: Body?,
+  // Where the hand would take hold if it closed at the pointer.
+  spot_to_grip: Vector?,
   gauges: Gauges,
 }
 
@@ -39,7 +41,7 @@ pub data Gauges {
 
 export fn start(job: Job) -> Engine { Engine { current: Attempt(job) } }
 
-export fn advance(edit engine: Engine, orders: [Order], ticks: u8) -> Scene {
+export fn advance(edit engine: Engine, orders: [Order], ticks: u8, pointer: Vector?) -> Scene {
   for order in orders { engine.current.obey(order) }
   for _ in 0..ticks { engine.current.tick() }
   room = engine.current.room
@@ -51,6 +53,7 @@ export fn advance(edit engine: Engine, orders: [Order], ticks: u8) -> Scene {
     zip: room.zip,
     placed: room.placed(),
     palm: room.palm(),
+    spot_to_grip: if pointer is some(point) { room.spot_to_grip(point) } else { none },
     gauges: gauges_of(engine.current),
   }
 }

@@ -5,6 +5,7 @@ import ./engine { Gauges, Scene }
 import ./game/attempt { Order }
 import ./game/jobs { Job }
 import ./physics/world { ticks_a_second }
+import ./rules/vector { Vector }
 
 // A slow screen plays in slow motion rather than falling ever further behind.
 const most_ticks_a_frame = 4
@@ -34,7 +35,7 @@ pub fn begin(chosen: Job) {
 pub fn give(order: Order) { @orders.push(order) }
 
 // Plays the job until it's stopped, and shows each frame.
-pub fn run(show: fn(Scene)) {
+pub fn run(pointer: fn() -> Vector?, show: fn(Scene)) {
   (number, game_job) = (@attempt_number, @job)
   var game = engine.start(game_job)
   var last_frame = await Window.next_frame()
@@ -50,7 +51,7 @@ pub fn run(show: fn(Scene)) {
     ticks = ticks_owed.round().to_int_clamped(0, most_ticks_a_frame)
     if ticks == 0 { continue }
     ticks_owed -= F64(ticks)
-    scene = engine.advance(edit game, replace(edit @orders, []), u8(ticks))
+    scene = engine.advance(edit game, replace(edit @orders, []), u8(ticks), pointer())
     if scene.gauges.is_done and not @gauges.is_done { record_finished(game_job.name) }
     @gauges = scene.gauges
     show(scene)

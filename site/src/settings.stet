@@ -5,9 +5,5 @@ pub var is_cut_away = true
 pub fn toggle_cut_away() { @is_cut_away = not @is_cut_away }
 
 pub view Settings() {
-  <div class="settings">
-    <label>
-      <input type="checkbox" role="switch" checked={edit @is_cut_away}/>"See inside"
-    </label>
-  </div>
+  <label><input type="checkbox" role="switch" checked={edit @is_cut_away}/>"See inside"</label>
 }

@@ -1,60 +1,19 @@
-// The canvas, and the pointer that works the hand on it.
+// The picture of the room.
 import browser
 import ./clipboard { Stamp }
 import ./engine { Scene }
 import ./game/rooms { height, width }
 import ./picture/cargo { draw_thing }
-import ./picture/glove { draw_glove }
+import ./picture/glove { draw_glove, draw_invitation, draw_open_hand }
 import ./picture/house { draw_house }
 import ./picture/sofa { draw_sofa }
 import ./picture/strokes { Pen }
 import ./play
-import ./rules/vector { Vector, at }
+import ./pointing
 import ./settings
 
 // The canvases have this many pixels for each unit of the room, whatever size they're shown at.
 const sharpness = 1.25
-
-// There's one hand, so other fingers are ignored while this pointer is down.
-var holder: Int? = none
-var pointer: Vector? = none
-
-fn place_of(event: PointerEvent) -> Vector { at(event.x, event.y) * (width / event.width) }
-
-fn press(event: PointerEvent) {
-  if @holder is not none or event.button != 0 { return }
-  @holder = event.id
-  move(event)
-}
-
-fn move(event: PointerEvent) {
-  if @holder is some(id) and id != event.id { return }
-  @pointer = place_of(event)
-  if @holder is not none { play.give(:press(place_of(event))) }
-}
-
-fn lift(event: PointerEvent) {
-  if @holder == event.id { let_go() }
-}
-
-fn let_go() {
-  @holder = none
-  play.give(:let_go)
-}
-
-task let_go_on_restart {
-  restart on play.attempt_number
-
-  let_go()
-}
-
-// A button that's released in another window is never reported.
-task let_go_on_blur {
-  loop {
-    await Window.wait_for(["blur"])
-    let_go()
-  }
-}
 
 fn pen_for(canvas: HTMLCanvasElement) -> Pen? {
   pen = try canvas.get_context("2d")
@@ -66,26 +25,35 @@ fn pen_for(canvas: HTMLCanvasElement) -> Pen? {
 
 fn animate(canvas: HTMLCanvasElement) {
   pen = pen_for(canvas) else return
-  await play.run(scene => draw(pen, scene))
+  await play.run(() => pointing.pointer, scene => draw(pen, scene))
 }
 
 fn draw(pen: Pen, scene: Scene) {
   pen.clear_rect(0, 0, width, height)
-  draw_sofa(pen, scene, settings.is_cut_away, @pointer)
+  draw_sofa(pen, scene, settings.is_cut_away, pointing.pointer)
   for placed in scene.placed { draw_thing(pen, placed) }
-  if scene.palm is some(palm) { draw_glove(pen, palm, @pointer else palm.position) }
+  if not pointing.has_pressed { draw_invitation(pen, scene.cover, scene.seconds) }
+  if scene.palm is some(palm) {
+    draw_glove(pen, palm, pointing.pointer else palm.position)
+  } else if pointing.pointer is some(pointer) {
+    draw_open_hand(pen, pointer, scene.spot_to_grip)
+  }
 }
 
 pub view Stage() {
   <div class="stage">
     <div
       id="room"
-      role="img"
-      aria-label="A beanbag sofa in a room"
-      on.pointerdown={press(event)}
-      on.pointermove={move(event)}
-      on.pointerup={lift(event)}
-      on.pointercancel={lift(event)}
+      role="application"
+      tabindex="0"
+      aria-label="The room. The arrow keys move your hand, and Space closes or opens it."
+      on.pointerdown={pointing.press(event)}
+      on.pointermove={pointing.move(event)}
+      on.pointerup={pointing.lift(event)}
+      on.pointercancel={pointing.lift(event)}
+      on.pointerleave={pointing.leave()}
+      on.contextmenu={event.prevent_default()}
+      on.keydown={pointing.press_key(event)}
     >
       <Canvases key={play.attempt_number}/>
     </div>

@@ -1,9 +1,10 @@
 // Draws the hand, in a mover's glove.
 import browser
 import ../physics/body { Body }
+import ../physics/hand { fist_radius }
 import ../physics/shapes { area }
 import ../rules/vector { Vector, at }
-import ./strokes { Pen, add_circle, fill_box, fill_with, ink, stroke_with }
+import ./strokes { Pen, add_circle, fill_box, fill_with, ink, stroke_with, write }
 
 const leather = "#ffd84d"
 const cuff = "#2f6f8f"
@@ -43,4 +44,32 @@ fn draw_strain(pen: Pen, palm: Vector, pointer: Vector) {
   }
 
   fill_with(pen, ink)
+}
+
+// Before the hand closes, a ring shows what it would grip, or a faint fist shows that it would shove.
+pub fn draw_open_hand(pen: Pen, pointer: Vector, spot_to_grip: Vector?) {
+  if spot_to_grip is some(spot) {
+    pen.begin_path()
+    add_circle(pen, spot, fist_radius + 12.0)
+    stroke_with(pen, ink, 8.0)
+    stroke_with(pen, leather, 4.0)
+  } else {
+    pen.begin_path()
+    add_circle(pen, pointer, fist_radius)
+    fill_with(pen, "rgb(255 216 77 / 0.45)")
+    stroke_with(pen, "rgb(58 42 38 / 0.5)", 2.5)
+  }
+}
+
+// A speech bubble bobs over the sofa's right end until someone has touched the picture.
+pub fn draw_invitation(pen: Pen, cover: [Vector], seconds: F64) {
+  shoulder = cover.max_by(knot => knot.x - 2.0 * knot.y) else return
+  tip = shoulder + at(0.0, -16.0 + 4.0 * (seconds * 4.0).sin())
+  pen.begin_path()
+  pen.move_to(tip.x, tip.y)
+  pen.line_to(tip.x - 14.0, tip.y - 22.0)
+  pen.line_to(tip.x + 14.0, tip.y - 22.0)
+  fill_with(pen, ink)
+  fill_box(pen, area(tip.x - 95.0, tip.y - 76.0, tip.x + 95.0, tip.y - 18.0), ink, 18.0)
+  write(pen, "Drag me!", tip - at(0.0, 46.0), 32, "#fffaf0")
 }

@@ -1,0 +1,100 @@
+import test_tabs { BrowserTab, css, open_blank_tab, wait }
+import ./helpers { color, counts, hold_along, is_drawn, met_items, open_job, point, slide, touch }
+
+with test_tabs
+
+fn is_holding(tab: BrowserTab) -> Bool {
+  wait(200ms)
+  not met_items(tab).has("Hands off")
+}
+
+fn open_with_touch() -> BrowserTab {
+  tab = open_blank_tab()
+  tab.add_touch_screen()
+  tab.visit("/")
+  tab.set_frame_rate(20)
+  wait(2s)
+  tab
+}
+
+test "a drag that starts in the air is a fist, which dents the sofa" {
+  tab = open_job("Cargo")
+  expect is_drawn(tab, 750.0, 640.0)
+  hold_along(tab, [(750.0, 450.0), (750.0, 730.0)])
+  glove = color(tab, 750.0, 712.0)
+  expect (glove.r, glove.g, glove.b) == (255, 216, 77) and not is_drawn(tab, 750.0, 640.0)
+}
+
+test "a drag goes on outside the picture, and ends there" {
+  tab = open_job("Doorway")
+  hold_along(tab, [(320.0, 700.0), (320.0, -40.0)])
+  expect is_holding(tab) and is_drawn(tab, 320.0, 200.0)
+  tab.pointer_up()
+  expect not is_holding(tab)
+}
+
+test "leaving the window lets go" {
+  tab = open_job("Doorway")
+  hold_along(tab, [(320.0, 700.0), (320.0, 600.0)])
+  expect is_holding(tab)
+  tab.hide()
+  tab.show()
+  expect not is_holding(tab)
+}
+
+test "the right button doesn't grab" {
+  tab = open_job("Doorway")
+  tab.right_click(css("#room"))
+  expect not is_holding(tab)
+}
+
+test "a second finger can't take the hand from the first, and a canceled touch lets go" {
+  tab = open_with_touch()
+  touch(tab, 1, 320.0, 700.0)
+  slide(tab, 1, 320.0, 200.0)
+  touch(tab, 2, 1000.0, 700.0)
+  slide(tab, 2, 1100.0, 700.0)
+  tab.finger_up(finger: 2)
+  wait(1.5s)
+  expect is_holding(tab) and is_drawn(tab, 320.0, 260.0)
+
+  tab.cancel_touch()
+  expect not is_holding(tab)
+}
+
+test "the keyboard lifts the sofa, and locks it in the air" {
+  tab = open_job("Doorway")
+  tab.press_in(css("#room"), "space")
+  for _ in 0..15 { tab.press("up") }
+  wait(1.5s)
+  expect is_holding(tab) and is_drawn(tab, 320.0, 300.0)
+
+  tab.press("p")
+  wait(2.2s)
+  expect tab.is_visible("Locked rigid") and is_holding(tab)
+  tab.press("space")
+  expect not is_holding(tab)
+}
+
+test "a shortcut that's held down acts once, and the pump's does nothing to an open bag" {
+  tab = open_job("Doorway")
+  tab.key_down("z")
+  wait(200ms)
+  tab.key_repeat("z")
+  tab.key_up("z")
+  tab.press("p")
+  wait(1s)
+  expect tab.is_visible("Zip it up") and tab.is_visible("Soft") and counts(tab)[1] > 0
+
+  tab.press("r")
+  wait(200ms)
+  expect tab.is_visible("Open the zipper") and counts(tab) == [500, 0, 500]
+}
+
+test "the ring that shows what would be gripped follows the pointer" {
+  tab = open_job("Cargo")
+  expect not is_drawn(tab, 1245.0 + 39.0, 268.0)
+  point(tab, 1230.0, 270.0)
+  wait(200ms)
+  expect is_drawn(tab, 1245.0 + 39.0, 268.0)
+}
