@@ -115,3 +115,14 @@ test "restarting puts everything back, even in the middle of a drag" {
   expect counts(tab) == [500, 0, 500] and tab.is_visible("Open the zipper")
   expect met_items(tab).has("Hands off") and is_drawn(tab, 320.0, 720.0)
 }
+
+test "the switches are remembered" {
+  tab = open_job("Doorway")
+  expect tab.is_checked("Sound") and tab.is_checked("See inside")
+  tab.click("Sound")
+  tab.reload()
+  expect not tab.is_checked("Sound") and tab.is_checked("See inside")
+  tab.press("m")
+  tab.press("x")
+  expect tab.is_checked("Sound") and not tab.is_checked("See inside")
+}

@@ -19,6 +19,7 @@ pub data Scene {
   cover: List<Vector>,
   beads: List<Bead>,
   presses: List<Press>,
+  churn: F64,
   zip: Zipper,
   placed: List<Placed>,
   palm: Body?,
@@ -50,6 +51,7 @@ export fn advance(edit engine: Engine, orders: [Order], ticks: u8, pointer: Vect
     cover: room.bag.cover,
     beads: room.bag.beads,
     presses: room.presses(),
+    churn: room.churn(),
     zip: room.zip,
     placed: room.placed(),
     palm: room.palm(),

@@ -6,12 +6,13 @@ import ./controls
 import ./play
 import ./settings
 
-type Shortcut = pump | zipper | cut_away | restart
+type Shortcut = pump | zipper | cut_away | sound | restart
 
 const commands: List<Command<Shortcut>> = [
   Command { id: :pump, label: "Pump, or open the valve", keys: "p" },
   Command { id: :zipper, label: "Open or close the zipper", keys: "z" },
   Command { id: :cut_away, label: "See inside, or don't", keys: "x" },
+  Command { id: :sound, label: "Turn the sound on or off", keys: "m" },
   Command { id: :restart, label: "Restart the job", keys: "r" },
 ]
 
@@ -24,6 +25,7 @@ pub fn run_shortcut(event: KeyEvent) {
     :pump => controls.toggle_pump()
     :zipper => controls.toggle_zipper()
     :cut_away => settings.toggle_cut_away()
+    :sound => settings.toggle_sound()
     :restart => play.begin(play.job)
   }
 }
@@ -32,20 +34,27 @@ pub view Hints() {
   <ul class="hints">
     <li><b>"Grab"</b>" the sofa or a heavy thing, and drag it."</li>
     <li><b>"Shove and knead"</b>" with a fist, by starting your drag in the air."</li>
-    <li><b class="pressed">"Blue lines"</b>" join beads that press hard. That's all the stiffness there is."</li>
+    <li>
+      <b class="pressed">"Blue lines"</b>
+      " join beads that press hard. That's all the stiffness there is."
+    </li>
   </ul>
 }
 
 pub view KeysButton() {
   var is_open = false
 
-  <button class="ghost small wide-only" on.click={@is_open = true}><Icon name={icons.keyboard}/>"Keys"</button>
+  <button class="ghost small wide-only" on.click={@is_open = true}>
+    <Icon name={icons.keyboard}/>"Keys"
+  </button>
   if @is_open {
     <dialog.Dialog aria-label="Keys" on.close={@is_open = false}>
       <h2>"Keys"</h2>
       <p>"These work in the middle of a drag, so you can lock the sofa while you hold it."</p>
       <shortcuts.Sheet commands={commands}/>
-      <p>"To play without a mouse, Tab to the picture. The arrow keys move your hand, and Space closes or opens it."</p>
+      <p>
+        "To play without a mouse, Tab to the picture. The arrow keys move your hand, and Space closes or opens it."
+      </p>
       <footer><button on.click={@is_open = false}>"Close"</button></footer>
     </dialog.Dialog>
   }

@@ -11,6 +11,7 @@ import ./picture/strokes { Pen }
 import ./play
 import ./pointing
 import ./settings
+import ./speaker
 
 // The canvases have this many pixels for each unit of the room, whatever size they're shown at.
 const sharpness = 1.25
@@ -25,7 +26,13 @@ fn pen_for(canvas: HTMLCanvasElement) -> Pen? {
 
 fn animate(canvas: HTMLCanvasElement) {
   pen = pen_for(canvas) else return
-  await play.run(() => pointing.pointer, scene => draw(pen, scene))
+  await play.run(
+    () => pointing.pointer,
+    scene => {
+      draw(pen, scene)
+      speaker.follow(scene)
+    },
+  )
 }
 
 fn draw(pen: Pen, scene: Scene) {

@@ -94,6 +94,13 @@ pub fn World.presses(self) -> List<Press> {
   })
 }
 
+// How fast touching beads are moving against each other, for each bead that there is.
+pub fn World.churn(self) -> F64 {
+  beads = @bodies[@first_bead()..@after_beads()]
+  speeds = @presses().map(it => beads[it.first].velocity.distance_to(beads[it.second].velocity))
+  speeds.sum() / F64(beads.size)
+}
+
 // When the pump stops, the valve opens. An unzipped bag can't be pumped.
 pub fn World.set_pumping(edit self, is_pumping: Bool) {
   @air.is_pumping = is_pumping and @zip.is_closing

@@ -290,3 +290,11 @@ test "a zipper that's closed on a heap of beads still shuts" {
   world.run(0.7)
   expect world.bag.is_zipped and world.refusals == 0
 }
+
+test "beads churn while the bag is kneaded, and not while it lies still" {
+  var world = settled_world()
+  world.run(2.0)
+  expect world.churn() < 0.5
+  world.drag(at(600.0, 300.0), at(600.0, 545.0), 0.6)
+  expect world.churn() > 5.0
+}

@@ -23,7 +23,11 @@ pub fn draw_zipper(pen: Pen, knots: [Vector], closure: F64) {
   draw_dots(pen, Vector {}, knots[..slider + 1], 2.6, brass)
 
   pen.begin_path()
-  add_line(pen, knots[slider], knots[slider] + outward(knots[0], knots[last]) * 16.0 + at(0.0, -6.0))
+  add_line(
+    pen,
+    knots[slider],
+    knots[slider] + outward(knots[0], knots[last]) * 16.0 + at(0.0, -6.0),
+  )
   stroke_with(pen, ink, 13.0)
   stroke_with(pen, brass, 7.0)
 }
@@ -48,7 +52,11 @@ fn draw_breeze(pen: Pen, mouth: Vector, out: Vector, air: Air, seconds: F64) {
     direction = out + out.turned() * (F64(streak) * 0.17)
     pen.global_alpha = (phase * pi).sin() * min(1.0, 3.0 * (air.vacuum * pi).sin())
     pen.begin_path()
-    add_line(pen, mouth + direction * (12.0 + travel * 70.0), mouth + direction * (24.0 + travel * 84.0))
+    add_line(
+      pen,
+      mouth + direction * (12.0 + travel * 70.0),
+      mouth + direction * (24.0 + travel * 84.0),
+    )
     stroke_with(pen, breeze, 4.0)
   }
 

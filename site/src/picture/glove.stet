@@ -46,7 +46,8 @@ fn draw_strain(pen: Pen, palm: Vector, pointer: Vector) {
   fill_with(pen, ink)
 }
 
-// Before the hand closes, a ring shows what it would grip, or a faint fist shows that it would shove.
+// Before the hand closes, a ring shows what it would grip, or a faint fist shows that it would
+// shove.
 pub fn draw_open_hand(pen: Pen, pointer: Vector, spot_to_grip: Vector?) {
   if spot_to_grip is some(spot) {
     pen.begin_path()

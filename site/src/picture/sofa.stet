@@ -37,17 +37,20 @@ fn draw_spilled_rims(pen: Pen, beads: [Bead]) {
 fn draw_beads(pen: Pen, beads: [Bead]) {
   for shade, color in bead_colors {
     pen.begin_path()
-    for i in shade..beads.size by bead_colors.size { add_circle(pen, beads[i].position, bead_radius(i) - 0.3) }
+    for i in shade..beads.size by bead_colors.size {
+      add_circle(pen, beads[i].position, bead_radius(i) - 0.3)
+    }
+
     fill_with(pen, color)
   }
 }
 
 // A line joins each pair of beads that press hard on each other, and is bolder for a harder press.
-table Squeeze | from: F64 | to: F64 | color: Str | width: F64 {
-  light | 4e4 | 1.5e5 | "rgb(38 132 150 / 0.45)" | 2.0
-  firm | 1.5e5 | 4e5 | "rgb(38 132 150 / 0.8)" | 2.6
-  hard | 4e5 | 8e5 | "#1b7089" | 3.4
-  crushing | 8e5 | 1e30 | "#123f63" | 4.4
+table Squeeze | from: F64 | to: F64 | color: Str               | width: F64 {
+  light       | 4e4       | 1.5e5   | "rgb(38 132 150 / 0.45)" | 2.0
+  firm        | 1.5e5     | 4e5     | "rgb(38 132 150 / 0.8)"  | 2.6
+  hard        | 4e5       | 8e5     | "#1b7089"                | 3.4
+  crushing    | 8e5       | 1e30    | "#123f63"                | 4.4
 }
 
 fn draw_presses(pen: Pen, scene: Scene) {
