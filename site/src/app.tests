@@ -126,3 +126,29 @@ test "the switches are remembered" {
   tab.press("x")
   expect tab.is_checked("Sound") and not tab.is_checked("See inside")
 }
+
+test "the picture and the pump fit a phone, either way up" {
+  tab = open_job("Cargo")
+  (across, down) = each((390, 800), (844, 390), (1280, 720))
+  tab.resize(across, down)
+  expect not tab.overflows_horizontally(css("html"))
+  for target in [css("#room"), "Pump out the air"] {
+    box = tab.bounding_box(target)
+    expect box.y + box.height <= F64(down)
+  }
+}
+
+test "the list of keys opens and closes" {
+  tab = open_tab("/")
+  tab.click("Keys")
+  expect tab.is_visible("Pump, or open the valve")
+  tab.press("escape")
+  expect not tab.is_visible("Pump, or open the valve")
+}
+
+test "random clicks and keys don't break the page" {
+  set_time_limit(120s)
+  tab = open_job("Free play")
+  tab.run_random_steps(60)
+  expect counts(tab)[2] == 500
+}

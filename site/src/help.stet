@@ -32,6 +32,7 @@ pub fn run_shortcut(event: KeyEvent) {
 
 pub view Hints() {
   <ul class="hints">
+    <li class="turn-sideways"><b>"Turn your phone"</b>" sideways for a bigger sofa."</li>
     <li><b>"Grab"</b>" the sofa or a heavy thing, and drag it."</li>
     <li><b>"Shove and knead"</b>" with a fist, by starting your drag in the air."</li>
     <li>

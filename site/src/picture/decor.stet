@@ -107,7 +107,7 @@ fn draw_lamp(pen: Pen) {
   glow.add_color_stop(0, "rgb(255 247 205 / 0.85)")
   glow.add_color_stop(1, "rgb(255 247 205 / 0)")
   pen.fill_style = glow
-  pen.fill_rect(-260, -130, 520, 520)
+  pen.fill_rect(-260, 0, 520, 390)
   fill_box(pen, area(-2.0, 0.0, 2.0, 80.0), timber)
   draw_dots(pen, at(0.0, 124.0), [Vector {}], 15.0, "#fffdf0")
   pen.begin_path()

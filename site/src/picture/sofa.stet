@@ -47,10 +47,10 @@ fn draw_beads(pen: Pen, beads: [Bead]) {
 
 // A line joins each pair of beads that press hard on each other, and is bolder for a harder press.
 table Squeeze | from: F64 | to: F64 | color: Str               | width: F64 {
-  light       | 4e4       | 1.5e5   | "rgb(38 132 150 / 0.45)" | 2.0
-  firm        | 1.5e5     | 4e5     | "rgb(38 132 150 / 0.8)"  | 2.6
-  hard        | 4e5       | 8e5     | "#1b7089"                | 3.4
-  crushing    | 8e5       | 1e30    | "#123f63"                | 4.4
+  light       | 5e4       | 2e5     | "rgb(38 132 150 / 0.4)"  | 1.8
+  firm        | 2e5       | 5e5     | "rgb(38 132 150 / 0.75)" | 2.2
+  hard        | 5e5       | 9e5     | "#1b7089"                | 3.0
+  crushing    | 9e5       | 1e30    | "#123f63"                | 4.0
 }
 
 fn draw_presses(pen: Pen, scene: Scene) {
