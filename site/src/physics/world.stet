@@ -34,6 +34,8 @@ pub type World {
   // How many ticks the bag has refused, because they would have broken a rule.
   pub readonly refusals: Int = 0,
 }
+  // The bag is sealed whenever its zipper is drawn shut.
+  claim if @zip.is_shut() { @bag.is_zipped }
 
 pub fn World.new(walls: [Wall], bag_at: Vector, bead_count: Int, contents: [Placed] = []) -> World {
   sewing.Pattern { knots, beads } = sewing.pattern(bag_at, bead_count)
@@ -94,7 +96,7 @@ pub fn World.presses(self) -> List<Press> {
   })
 }
 
-// How fast touching beads are moving against each other, for each bead that there is.
+// How fast touching beads are moving against each other, summed and divided by the bead count.
 pub fn World.churn(self) -> F64 {
   beads = @bodies[@first_bead()..@after_beads()]
   speeds = @presses().map(it => beads[it.first].velocity.distance_to(beads[it.second].velocity))
@@ -117,26 +119,35 @@ pub fn World.set_zipped(edit self, is_zipped: Bool) {
 }
 
 pub fn World.tick(edit self) {
-  (bodies_before, zip_before) = (copy @bodies, copy @zip)
+  // Only the player opens the zipper, and no bead gets in or out while it's shut.
+  claim if old @zip.is_shut() { @zip.is_shut() }
+  claim if old @zip.is_shut() {
+    every i, bead in old @bag.beads { @bag.beads[i].is_inside == bead.is_inside }
+  }
+
+  claim @bag.starting_count == old @bag.starting_count
+
+  bodies_before = copy @bodies
   @air.pass(tick_time)
-  @zip.pass(tick_time)
   @find_contacts()
   for _ in 0..steps_a_tick { @step() }
 
   knots = positions(@bodies[..@first_bead()])
   beads = positions(@bodies[@first_bead()..@after_beads()])
   if @bag.move_to(knots, beads) {
+    @zip.pass(tick_time)
     @bag.set_zipped(@zip.is_shut())
   } else {
     // Everything stops dead where it was, as it would against a cover that can't give any more.
     @bodies = bodies_before.map(it => Body { ..it, velocity: Vector {}, spin: 0.0 })
-    @zip = zip_before
     @zip.back_off()
     @refusals += 1
   }
 }
 
 fn World.step(edit self) {
+  claim identical(@bag, old @bag) and identical(@zip, old @zip)
+
   if @neighbors.is_stale(@bodies) { @find_contacts() }
   for edit contact in @neighbors.contacts { contact.act(edit @bodies, @walls) }
   knot_count = @first_bead()

@@ -47,6 +47,14 @@ test "a tick that would let a bead through the cover is undone" {
   expect world.refusals == 1 and world.bag == before
 }
 
+test "the world carries on after a refused tick" {
+  var world = settled_world()
+  knocked = each(0, world.first_bead())
+  world.bodies[knocked].velocity.x = F64.nan()
+  world.run(1.0)
+  expect world.refusals == 1 and world.bag.inside_count() == 500
+}
+
 // Presses at one point, and moves steadily to another without letting go.
 fn World.drag(edit self, from: Vector, to: Vector, seconds: F64) {
   ticks = (seconds * F64(ticks_a_second)).to_int_clamped()

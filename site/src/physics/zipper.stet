@@ -11,7 +11,7 @@ pub fn Zipper.new(knot_count: Int) -> Zipper {
   Zipper { first_knot: knot_count / 10, last_knot: knot_count / 5 }
 }
 
-pub fn Zipper.is_shut(self) -> Bool { @closure == 1.0 }
+pub fn Zipper.is_shut(self) -> Bool { @closure >= 1.0 }
 
 pub fn Zipper.open(edit self) {
   @is_closing = false
