@@ -1,5 +1,5 @@
 import test_tabs { BrowserTab, css, open_tab, role, wait }
-import ./helpers { color, counts, drag, hold_along, is_drawn, met_items, open_job, point }
+import ./helpers { backdrop, color, counts, drag, hold_along, is_drawn, met_items, open_job, point }
 
 with test_tabs
 
@@ -41,12 +41,14 @@ test "the pump draws out the air, and the valve lets it back" {
   tab = open_tab("/")
   wait(1s)
   expect tab.texts(css(".pump .reading")) == ["0%"] and tab.is_visible("Soft")
+  expect tab.attribute(css(".needle"), "transform") == "rotate(135)"
 
   tab.click("Pump out the air")
   wait(1s)
   expect tab.is_visible("Tightening")
   wait(1.2s)
   expect tab.texts(css(".pump .reading")) == ["100%"] and tab.is_visible("Locked rigid")
+  expect tab.attribute(css(".needle"), "transform") == "rotate(405)"
 
   tab.click("Open the valve")
   wait(500ms)
@@ -101,6 +103,35 @@ test "a heavy thing is drawn where it's dropped, and is ticked off" {
   wait(1s)
   expect not is_drawn(tab, 232.0, 258.0)
   expect met_items(tab) == ["Bowling ball", "Hands off"]
+}
+
+fn is_dark(rgb: (Int, Int, Int)) -> Bool { rgb.0 < 120 and rgb.1 < 120 and rgb.2 < 120 }
+fn is_teal(rgb: (Int, Int, Int)) -> Bool { rgb.2 > rgb.0 + 50 and rgb.0 < 100 }
+
+test "the walls and the goals are drawn where the jobs have them" {
+  tab = open_job("Doorway")
+  expect is_dark(backdrop(tab, 665.0, 630.0)) and not is_dark(backdrop(tab, 665.0, 675.0))
+  expect is_teal(backdrop(tab, 889.0, 774.0)) and not is_teal(backdrop(tab, 600.0, 774.0))
+
+  tab.click(role(:tab, "On end"))
+  expect not is_dark(backdrop(tab, 665.0, 630.0)) and is_teal(backdrop(tab, 905.0, 200.0))
+
+  tab.click(role(:tab, "Arch"))
+  expect is_dark(backdrop(tab, 1155.0, 734.0)) and not is_dark(backdrop(tab, 1155.0, 715.0))
+}
+
+// How many pixels of a grid over the sofa's right end are the zipper's dark tape.
+fn tape_pixels(tab: BrowserTab) -> Int {
+  grid = List.filled_by(120, i => color(tab, 560.0 + F64(i % 20) * 2.0, 690.0 + F64(i / 20) * 8.0))
+  grid.count(it => it.a == 255 and is_dark((it.r, it.g, it.b)))
+}
+
+test "the zipper is drawn shut until it's opened" {
+  tab = open_job("Doorway")
+  shut = tape_pixels(tab)
+  tab.click("Open the zipper")
+  wait(100ms)
+  expect shut > 10 and tape_pixels(tab) < shut / 2
 }
 
 test "restarting puts everything back, even in the middle of a drag" {

@@ -44,6 +44,12 @@ pub fn color(tab: BrowserTab, x: F64, y: F64) -> TestColor {
   tab.color_at(css(".moving"), x * scale_of(tab), y * scale_of(tab))
 }
 
+// The color of the house behind all that moves, as red, green and blue.
+pub fn backdrop(tab: BrowserTab, x: F64, y: F64) -> (Int, Int, Int) {
+  found = tab.color_at(css(".house"), x * scale_of(tab), y * scale_of(tab))
+  (found.r, found.g, found.b)
+}
+
 // Whether the sofa, a thing or the hand is drawn here.
 pub fn is_drawn(tab: BrowserTab, x: F64, y: F64) -> Bool { color(tab, x, y).a == 255 }
 

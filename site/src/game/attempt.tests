@@ -56,6 +56,16 @@ test "the sofa goes through the doorway, and counts once it's let go" {
   attempt.drag([attempt.tip(1.0, 0.0), at(800.0, 730.0), at(1450.0, 730.0)])
   attempt.hold_along([attempt.tip(-1.0, 0.0), at(1000.0, 730.0)])
   expect not attempt.ends_done() and attempt.met == [true, true, false]
+
+  // Two short spells with hands off don't add up.
+  for _ in 0..2 {
+    attempt.obey(:let_go)
+    attempt.wait(1.0)
+    attempt.obey(:press(at(1000.0, 100.0)))
+    attempt.wait(0.1)
+    expect not attempt.is_done()
+  }
+
   attempt.obey(:let_go)
   expect attempt.ends_done()
 
