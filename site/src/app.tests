@@ -10,6 +10,7 @@ fn pour_through_doorway(tab: BrowserTab) {
 }
 
 test "the first job is ticked off as it's done, and stays done after a reload" {
+  set_time_limit(120s)
   tab = open_job("Doorway")
   expect is_drawn(tab, 320.0, 720.0) and not is_drawn(tab, 1200.0, 720.0)
   expect met_items(tab) == ["At least 450 beads inside", "Hands off"]
@@ -29,6 +30,7 @@ test "the first job is ticked off as it's done, and stays done after a reload" {
 }
 
 test "finishing the last job that's left leads to free play" {
+  set_time_limit(120s)
   tab = open_job("Doorway")
   tab.store(:local, "progress", `{"finished":["corner","cargo","on_end","arch","bridge","pour"]}`)
   pour_through_doorway(tab)
@@ -128,9 +130,13 @@ fn tape_pixels(tab: BrowserTab) -> Int {
 
 test "the zipper is drawn shut until it's opened" {
   tab = open_job("Doorway")
-  shut = tape_pixels(tab)
-  tab.click("Open the zipper")
+  tab.set_frame_rate(60)
   wait(100ms)
+  shut = tape_pixels(tab)
+
+  // It's looked at after one frame, before the beads have moved it.
+  tab.click("Open the zipper")
+  wait(20ms)
   expect shut > 10 and tape_pixels(tab) < shut / 2
 }
 

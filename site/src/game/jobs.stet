@@ -23,7 +23,7 @@ pub table Job.advice(self) -> Str {
   :arch      => "Drape the sofa over the rainbow and pump. Then carry it by its middle to the mouse's door."
   :bridge    => "A stiff sofa spans the stairwell, but a cat rolls off. Punch her a hollow before you pump."
   :pour      => "The neighbors need beads. Hang the zipper over their box, open it, and close it in time."
-  :free_play => "Nothing left to carry. Sculpt it, lock it, drop things on it, or spill the lot and scoop it back."
+  :free_play => "Nothing left to carry. Sculpt it, lock it, drop things on it, or spill some beads and scoop them back."
 }
 
 pub const living_room_rug = area(720.0, whole_room.top, whole_room.right, floor_y)

@@ -199,6 +199,20 @@ test "beads pour from an open zipper, and stop when it's closed" {
   expect world.bag.spilled_count() == spilled and world.refusals == 0
 }
 
+test "spilled beads can be scooped back in" {
+  var world = settled_world()
+  world.set_zipped(false)
+  world.run(3.0)
+  spilled = world.bag.spilled_count()
+  mouth = world.bag.cover[(world.zip.first_knot + world.zip.last_knot) / 2]
+  world.drag(at(mouth.x + 100.0, 590.0), mouth + at(60.0, -30.0), 0.5)
+  world.drag(mouth + at(60.0, -30.0), mouth - at(100.0, 0.0), 0.7)
+  world.let_go()
+  world.set_zipped(true)
+  world.run(1.0)
+  expect world.bag.is_zipped and world.bag.spilled_count() < spilled - 5
+}
+
 test "unzipping lets the air in, and the pump won't start until it's zipped" {
   var world = settled_world()
   world.pump_out()
