@@ -1,5 +1,5 @@
-import math { pi }
 import random
+import ../referee { is_wound_around, longest_link }
 import ../rules/vector { at }
 import ./shapes { area }
 
@@ -246,17 +246,6 @@ test "a bowling ball sinks into a soft bag, and hardly marks a pumped one" {
   expect depth_of_drop(true) < 15.0
 }
 
-// This adds up angles, so it shares nothing with the bag's own way of telling inside from outside.
-fn is_wound_around(cover: [Vector], point: Vector) -> Bool {
-  var turned = 0.0
-  for i, knot in cover {
-    (from, to) = (knot - point, cover[(i + 1) % cover.size] - point)
-    turned += from.turned().dot(to).atan2(from.dot(to))
-  }
-
-  turned.abs() > pi
-}
-
 fn cramped_room() -> World {
   walls = [
     area(-300.0, 600.0, 1300.0, 900.0),
@@ -297,6 +286,7 @@ test "rough play never strains the rules" {
     inside = world.bag.beads.count(bead => is_wound_around(world.bag.cover, bead.position))
     expect inside == world.bag.inside_count() and inside + world.bag.spilled_count() == 500
     expect may_unzip or inside == 500
+    expect longest_link(world.bag.cover) <= 10.0
     expect world.bag.beads.all(bead => area(20.0, 20.0, 1000.0, 600.0).has(bead.position))
   }
 
