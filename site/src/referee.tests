@@ -25,6 +25,23 @@ pub fn longest_link(cover: [Vector]) -> F64 {
   longest
 }
 
+// Solves for where each two links' lines meet, as a share of the way along each.
+pub fn crosses_itself(cover: [Vector]) -> Bool {
+  for first, start in cover {
+    along = cover[(first + 1) % cover.size] - start
+    for second in first + 2..if first == 0 { cover.size - 1 } else { cover.size } {
+      gap = cover[second] - start
+      other = cover[(second + 1) % cover.size] - cover[second]
+      slant = along.x * other.y - along.y * other.x
+      share = (gap.x * other.y - gap.y * other.x) / slant
+      other_share = (gap.x * along.y - gap.y * along.x) / slant
+      if slant.abs() > 1e-9 and 0.0 < share < 1.0 and 0.0 < other_share < 1.0 { return true }
+    }
+  }
+
+  false
+}
+
 // It's positive while the knots run clockwise, which is what makes the pump press inward.
 fn area_within(cover: [Vector]) -> F64 {
   var total = 0.0
@@ -63,6 +80,7 @@ fn went_by_zipper(before: Scene, after: Scene, bead: Int) -> Bool {
 pub fn expect_fair_tick(before: Scene, after: Scene, walls: [Wall]) {
   solids = walls.map(solid_part)
   expect longest_link(after.cover) <= 10.0 and area_within(after.cover) > 0.0
+  expect not crosses_itself(after.cover)
   for i, knot in after.cover { expect_clear_path(before.cover[i], knot, solids) }
 
   for i, bead in after.beads {
@@ -85,7 +103,10 @@ pub fn expect_fair_tick(before: Scene, after: Scene, walls: [Wall]) {
 
 // This is too slow to do at every tick.
 pub fn expect_true_counts(scene: Scene) {
-  for bead in scene.beads { expect bead.is_inside == is_wound_around(scene.cover, bead.position) }
+  for bead in scene.beads {
+    expect bead.is_inside == is_wound_around(scene.cover, bead.position)
+  }
+
   expect scene.beads.size == 500
   expect scene.gauges.inside == scene.beads.count(bead => bead.is_inside)
   expect scene.gauges.spilled == 500 - scene.gauges.inside

@@ -10,8 +10,10 @@ pub type Partner = body(Int) | wall(Int)
 pub data Contact { body: Int, partner: Partner, reach: F64, surface: Surface, grip: Grip = Grip {} }
 
 // Cloth slides freely over cloth, so that a folded cover adds no stiffness of its own.
+pub const cloth_on_cloth = Surface { friction: 0.0, hardness: 0.5, deadness: 0.5 }
+
 table surface_of_kinds(first: Kind, second: Kind) -> Surface {
-  :knot | :knot => Surface { friction: 0.0, hardness: 0.5, deadness: 0.5 }
+  :knot | :knot => cloth_on_cloth
   :fist | _     => Surface { friction: 0.2 }
   :knot | _     => Surface { friction: 0.2 }
   _     | :knot => Surface { friction: 0.2 }

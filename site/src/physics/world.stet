@@ -152,6 +152,7 @@ fn World.step(edit self) {
   for edit contact in @neighbors.contacts { contact.act(edit @bodies, @walls) }
   knot_count = @first_bead()
   cover.pull_links(edit @bodies[..knot_count])
+  cover.part_folds(edit @bodies[..knot_count])
   @air.press_on(edit @bodies[..knot_count])
   if @closed_hand is some(held) { held.act(edit @bodies, @pointer) }
   for edit it in @bodies { it.step() }
