@@ -1,6 +1,6 @@
 // The bag and the rules that it keeps. The physics only proposes where the cover and the beads go
 // next. A Bag decides whether they may, and the page draws nothing but what it has accepted.
-import ./outline { edge_length, encloses }
+import ./outline { crosses_itself, edge_length, encloses }
 import ./vector { Vector }
 
 // The cover is a loop of knots, and no link between two of them is ever longer than this.
@@ -17,6 +17,8 @@ pub type Bag {
 }
   // The cover never stretches beyond its limit.
   claim every link in 0..@cover.size { edge_length(@cover, link) <= link_limit }
+  // The cover never crosses itself, which would muddle its inside with its outside.
+  claim not crosses_itself(@cover)
   // A bead counts as inside exactly when the cover surrounds it.
   claim every bead in @beads { bead.is_inside == encloses(@cover, bead.position) }
   // Every bead stays inside until the zipper is opened.
@@ -24,11 +26,12 @@ pub type Bag {
   // No bead is ever made or lost.
   claim @beads.size == @starting_count
 
-// Gives none if the cover is overstretched, or if it leaves a bead out.
+// Gives none if the cover is overstretched or tangled, or if it leaves a bead out.
 pub fn Bag.sewn(cover: [Vector], beads: [Vector]) -> Bag? {
   claim if result is some(bag) { bag.is_zipped and bag.inside_count() == beads.size }
 
-  if is_overstretched(cover) or not beads.all(bead => encloses(cover, bead)) { return none }
+  if is_overstretched(cover) or crosses_itself(cover) { return none }
+  if not beads.all(bead => encloses(cover, bead)) { return none }
   Bag {
     cover,
     beads: beads.map(position => Bead { position, is_inside: true }),
@@ -59,7 +62,8 @@ pub fn Bag.move_to(edit self, cover: [Vector], beads: [Vector]) -> Bool {
 
   spec keeps_limit = every link in 0..cover.size { edge_length(cover, link) <= link_limit }
   spec keeps_sides = every i, bead in old @beads { encloses(cover, beads[i]) == bead.is_inside }
-  claim result == (keeps_limit and (keeps_sides or not old @is_zipped))
+  claim result
+    == (keeps_limit and not crosses_itself(cover) and (keeps_sides or not old @is_zipped))
   claim if not result { identical(self, old self) }
   claim if result { identical(@cover, cover) }
   claim if result {
@@ -73,7 +77,7 @@ pub fn Bag.move_to(edit self, cover: [Vector], beads: [Vector]) -> Bool {
     every i, bead in old @beads { @beads[i].is_inside == bead.is_inside }
   }
 
-  if is_overstretched(cover) { return false }
+  if is_overstretched(cover) or crosses_itself(cover) { return false }
   moved = beads.map(position => Bead { position, is_inside: encloses(cover, position) })
   if @is_zipped and moved.size.any_below(i => moved[i].is_inside != @beads[i].is_inside) {
     return false

@@ -41,3 +41,11 @@ test "a spilled bead can go back in only while the zipper is open" {
   expect bag.move_to(square(8.0), returned)
   expect (bag.inside_count(), bag.spilled_count()) == (2, 0)
 }
+
+test "the cover can't be twisted, even with every bead still inside it" {
+  var bag = bag_of_two()
+  twisted = [at(0.0, 0.0), at(7.0, 7.0), at(7.0, 0.0), at(0.0, 7.0)]
+  beads = [at(1.0, 3.0), at(6.0, 3.0)]
+  expect beads.all(bead => encloses(twisted, bead)) and not is_overstretched(twisted)
+  expect not bag.move_to(twisted, beads) and Bag.sewn(twisted, beads) is none
+}

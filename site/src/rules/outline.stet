@@ -84,3 +84,36 @@ pub proof fn encloses_a_box(low: Vector, high: Vector, point: Vector) {
 
   claim encloses([low, Vector { x: high.x, y: low.y }, high, Vector { x: low.x, y: high.y }], point)
 }
+
+pub fn crosses_itself(outline: [Vector]) -> Bool {
+  claim result == any later in 0..outline.size {
+    any earlier in 0..later { edges_cross(outline, earlier, later) }
+  }
+
+  outline.size.any_below(later => later.any_below(earlier => edges_cross(outline, earlier, later)))
+}
+
+// Whether the edges that leave two points cross. Neighbors only meet at their corner.
+pub fn edges_cross(outline: [Vector], earlier: Int, later: Int) -> Bool {
+  require 0 <= earlier < later < outline.size
+
+  after_later = if later + 1 == outline.size { 0 } else { later + 1 }
+  earlier + 1 != later
+    and after_later != earlier
+    and lines_cross(outline[earlier], outline[earlier + 1], outline[later], outline[after_later])
+}
+
+// Whether the line from a to b crosses the one from c to d.
+fn lines_cross(a: Vector, b: Vector, c: Vector, d: Vector) -> Bool {
+  // Two pieces of one straight stretch are told apart here, since rounding decides their sides.
+  if are_apart(a.x, b.x, c.x, d.x) or are_apart(a.y, b.y, c.y, d.y) { return false }
+  is_right_of(a, b, c) != is_right_of(a, b, d) and is_right_of(c, d, a) != is_right_of(c, d, b)
+}
+
+fn are_apart(a: F64, b: F64, c: F64, d: F64) -> Bool {
+  (a < c and a < d and b < c and b < d) or (a > c and a > d and b > c and b > d)
+}
+
+fn is_right_of(from: Vector, to: Vector, point: Vector) -> Bool {
+  (to - from).turned().dot(point - from) > 0.0
+}
