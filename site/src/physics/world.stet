@@ -39,10 +39,12 @@ pub type World {
 
 pub fn World.new(walls: [Wall], bag_at: Vector, bead_count: Int, contents: [Placed] = []) -> World {
   sewing.Pattern { knots, beads } = sewing.pattern(bag_at, bead_count)
-  bag = Bag.sewn(positions(knots), positions(beads)) else panic("a new cover fits its beads")
+  zip = Zipper(knots.size)
+  bag = Bag.sewn(positions(knots), positions(beads), zip.mouth())
+    else panic("a new cover fits its beads")
   World {
     bag,
-    zip: Zipper(knots.size),
+    zip,
     walls,
     contents: contents.map(it => it.thing),
     bodies: knots + beads + contents.map(it => it.as_body()),

@@ -1,4 +1,5 @@
 // The zipper is a run of the cover's knots. While it's open, beads pass through them.
+import ../rules/mouth { Mouth }
 
 const seconds_to_close = 0.6
 
@@ -9,6 +10,11 @@ pub data Zipper { first_knot: Int, last_knot: Int, is_closing: Bool = true, clos
 // It's on the bag's right shoulder.
 pub fn Zipper.new(knot_count: Int) -> Zipper {
   Zipper { first_knot: knot_count / 10, last_knot: knot_count / 5 }
+}
+
+// The gap that it leaves runs between the solid knots at its two ends.
+pub fn Zipper.mouth(self) -> Mouth {
+  Mouth { first_knot: @first_knot - 1, last_knot: @last_knot + 1 }
 }
 
 pub fn Zipper.is_shut(self) -> Bool { @closure >= 1.0 }

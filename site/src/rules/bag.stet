@@ -1,5 +1,6 @@
 // The bag and the rules that it keeps. The physics only proposes where the cover and the beads go
 // next. A Bag decides whether they may, and the page draws nothing but what it has accepted.
+import ./mouth { Mouth }
 import ./outline { crosses_itself, edge_length, encloses }
 import ./vector { Vector }
 
@@ -12,8 +13,9 @@ pub type Bag {
   pub readonly cover: List<Vector>,
   pub readonly beads: List<Bead>,
   pub readonly starting_count: Int,
+  pub readonly mouth: Mouth,
   pub readonly is_zipped: Bool = true,
-  was_ever_opened: Bool = false,
+  pub readonly was_ever_opened: Bool = false,
 }
   // The cover never stretches beyond its limit.
   claim every link in 0..@cover.size { edge_length(@cover, link) <= link_limit }
@@ -25,10 +27,14 @@ pub type Bag {
   claim @was_ever_opened or (@is_zipped and every bead in @beads { bead.is_inside })
   // No bead is ever made or lost.
   claim @beads.size == @starting_count
+  claim @mouth.last_knot < @cover.size
 
 // Gives none if the cover is overstretched or tangled, or if it leaves a bead out.
-pub fn Bag.sewn(cover: [Vector], beads: [Vector]) -> Bag? {
-  claim if result is some(bag) { bag.is_zipped and bag.inside_count() == beads.size }
+pub fn Bag.sewn(cover: [Vector], beads: [Vector], mouth: Mouth) -> Bag? {
+  require mouth.last_knot < cover.size
+
+  claim if result is some(bag) { not bag.was_ever_opened and bag.inside_count() == beads.size }
+  claim if result is some(bag) { identical(bag.cover, cover) and bag.mouth == mouth }
 
   if is_overstretched(cover) or crosses_itself(cover) { return none }
   if not beads.all(bead => encloses(cover, bead)) { return none }
@@ -36,6 +42,7 @@ pub fn Bag.sewn(cover: [Vector], beads: [Vector]) -> Bag? {
     cover,
     beads: beads.map(position => Bead { position, is_inside: true }),
     starting_count: beads.size,
+    mouth,
   }
 }
 
@@ -49,8 +56,8 @@ pub fn Bag.spilled_count(self) -> Int {
 }
 
 pub fn Bag.set_zipped(edit self, is_zipped: Bool) {
-  claim @is_zipped == is_zipped
-  claim identical(@beads, old @beads) and identical(@cover, old @cover)
+  claim @is_zipped == is_zipped and @was_ever_opened == (old @was_ever_opened or not is_zipped)
+  claim identical(@beads, old @beads) and identical(@cover, old @cover) and @mouth == old @mouth
 
   @is_zipped = is_zipped
   if not is_zipped { @was_ever_opened = true }
@@ -61,9 +68,12 @@ pub fn Bag.move_to(edit self, cover: [Vector], beads: [Vector]) -> Bool {
   require cover.size == @cover.size, beads.size == @beads.size
 
   spec keeps_limit = every link in 0..cover.size { edge_length(cover, link) <= link_limit }
-  spec keeps_sides = every i, bead in old @beads { encloses(cover, beads[i]) == bead.is_inside }
-  claim result
-    == (keeps_limit and not crosses_itself(cover) and (keeps_sides or not old @is_zipped))
+  spec keeps_beads = every i, bead in old @beads {
+    encloses(cover, beads[i]) == bead.is_inside
+      or (not old @is_zipped and (old @mouth).is_passed(old @cover, bead.position, cover, beads[i]))
+  }
+
+  claim result == (keeps_limit and not crosses_itself(cover) and keeps_beads)
   claim if not result { identical(self, old self) }
   claim if result { identical(@cover, cover) }
   claim if result {
@@ -71,21 +81,34 @@ pub fn Bag.move_to(edit self, cover: [Vector], beads: [Vector]) -> Bool {
   }
 
   claim @starting_count == old @starting_count and @is_zipped == old @is_zipped
+  claim @was_ever_opened == old @was_ever_opened and @mouth == old @mouth
 
   // Nothing gets in or out of a zipped bag, even one that has been open before.
   claim if @is_zipped {
     every i, bead in old @beads { @beads[i].is_inside == bead.is_inside }
   }
 
+  // Even when it's open, the only way in or out is its mouth.
+  claim every i, bead in old @beads {
+    @beads[i].is_inside == bead.is_inside
+      or @mouth.is_passed(old @cover, bead.position, @cover, @beads[i].position)
+  }
+
   if is_overstretched(cover) or crosses_itself(cover) { return false }
   moved = beads.map(position => Bead { position, is_inside: encloses(cover, position) })
-  if @is_zipped and moved.size.any_below(i => moved[i].is_inside != @beads[i].is_inside) {
-    return false
-  }
+  if moved.size.any_below(i => @is_leak(@beads[i], cover, moved[i])) { return false }
 
   @cover = cover
   @beads = moved
   true
+}
+
+// Whether a bead would have gone through the cloth, or through a zipper that's shut.
+fn Bag.is_leak(self, bead: Bead, cover: [Vector], moved: Bead) -> Bool {
+  require cover.size == @cover.size
+
+  moved.is_inside != bead.is_inside
+    and (@is_zipped or not @mouth.is_passed(@cover, bead.position, cover, moved.position))
 }
 
 // A length that isn't a number counts as too long.

@@ -4,12 +4,14 @@ fn square(side: F64) -> List<Vector> {
   [at(0.0, 0.0), at(side, 0.0), at(side, side), at(0.0, side)]
 }
 
+const right_side = Mouth { first_knot: 1, last_knot: 2 }
+
 fn bag_of_two() -> Bag {
-  Bag.sewn(square(8.0), [at(2.0, 2.0), at(6.0, 6.0)]) else panic("both beads fit")
+  Bag.sewn(square(8.0), [at(2.0, 2.0), at(6.0, 6.0)], right_side) else panic("both beads fit")
 }
 
-expect Bag.sewn(square(8.0), [at(9.0, 2.0)]) is none
-expect Bag.sewn(square(10.5), [at(2.0, 2.0)]) is none
+expect Bag.sewn(square(8.0), [at(9.0, 2.0)], right_side) is none
+expect Bag.sewn(square(10.5), [at(2.0, 2.0)], right_side) is none
 
 test "the cover stretches to its limit, and no further" {
   var bag = bag_of_two()
@@ -47,5 +49,28 @@ test "the cover can't be twisted, even with every bead still inside it" {
   twisted = [at(0.0, 0.0), at(7.0, 7.0), at(7.0, 0.0), at(0.0, 7.0)]
   beads = [at(1.0, 3.0), at(6.0, 3.0)]
   expect beads.all(bead => encloses(twisted, bead)) and not is_overstretched(twisted)
-  expect not bag.move_to(twisted, beads) and Bag.sewn(twisted, beads) is none
+  expect not bag.move_to(twisted, beads) and Bag.sewn(twisted, beads, right_side) is none
+}
+
+test "an open bag lets a bead through its mouth, and through none of its other sides" {
+  var bag = bag_of_two()
+  bag.set_zipped(false)
+  outside = each(at(9.0, 6.0), at(6.0, 9.0), at(6.0, -1.0), at(-1.0, 6.0), at(9.0, 9.5))
+  expect bag.move_to(square(8.0), [at(2.0, 2.0), outside]) == (outside == at(9.0, 6.0))
+}
+
+test "a spilled bead can't get back in through the cloth" {
+  var bag = bag_of_two()
+  bag.set_zipped(false)
+  expect bag.move_to(square(8.0), [at(2.0, 2.0), at(9.0, 6.0)])
+  expect bag.move_to(square(8.0), [at(2.0, 2.0), at(6.0, 12.0)])
+  expect not bag.move_to(square(8.0), [at(2.0, 2.0), at(6.0, 7.0)])
+}
+
+test "an open bag that's pulled away leaves a bead behind only through its mouth" {
+  var bag = bag_of_two()
+  bag.set_zipped(false)
+  shift = each(at(-3.0, 0.0), at(3.0, 0.0), at(0.0, -3.0), at(0.0, 3.0))
+  cover = square(8.0).map(knot => knot + shift)
+  expect bag.move_to(cover, [at(2.0, 2.0), at(6.0, 6.0)]) == (shift == at(-3.0, 0.0))
 }

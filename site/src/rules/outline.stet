@@ -3,7 +3,7 @@
 import ./vector { Vector }
 
 // The claims about rounding hold this far out, which is several rooms away.
-spec fn is_in_range(point: Vector) -> Bool { point.x.abs() <= 1e4 and point.y.abs() <= 1e4 }
+pub spec fn is_in_range(point: Vector) -> Bool { point.x.abs() <= 1e4 and point.y.abs() <= 1e4 }
 
 // How many of the edges that end at the first `count` points cross a ray from `point`.
 spec fn crossings(outline: [Vector], point: Vector, count: Int) -> Int {
