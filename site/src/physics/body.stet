@@ -21,20 +21,25 @@ pub data Body {
   spin: F64 = 0.0,
   force: Vector = Vector {},
   torque: F64 = 0.0,
+  is_snagged: Bool = false,
 }
 
 pub fn Body.gap_to(self, point: Vector) -> F64 { @position.distance_to(point) - @radius }
 
 // Spends the force and the torque that have been gathered since the last step.
 pub fn Body.step(edit self) {
+  if not @is_snagged { @move() }
+  @force = Vector {}
+  @torque = 0.0
+}
+
+fn Body.move(edit self) {
   acceleration =
     @force / @mass + Vector { y: gravity * share_of_weight(@kind) } - @velocity * air_drag
   @velocity = (@velocity + acceleration * step_time).limited_to(top_speed)
   @position += @velocity * step_time
   @spin += @torque / (share_of_inertia(@kind) * @mass * @radius * @radius) * step_time
   @angle += @spin * step_time
-  @force = Vector {}
-  @torque = 0.0
 }
 
 // A knot needs a bead's mass to keep the steps stable, but cloth should hang lightly.

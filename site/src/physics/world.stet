@@ -9,6 +9,7 @@ import ./hand { Hand, fist_radius }
 import ./neighbors { Neighbors }
 import ./sewing
 import ./shapes { Wall }
+import ./snags { Snags }
 import ./things { Placed, Thing }
 import ./zipper { Zipper }
 
@@ -31,6 +32,7 @@ pub type World {
   closed_hand: Hand? = none,
   pointer: Vector = Vector {},
   neighbors: Neighbors = Neighbors(),
+  snags: Snags = Snags(),
   // How many ticks the bag has refused, because they would have broken a rule.
   pub readonly refusals: Int = 0,
 }
@@ -134,14 +136,17 @@ pub fn World.tick(edit self) {
   @find_contacts()
   for _ in 0..steps_a_tick { @step() }
 
-  knots = positions(@bodies[..@first_bead()])
-  beads = positions(@bodies[@first_bead()..@after_beads()])
+  (first_bead, after_beads) = (@first_bead(), @after_beads())
+  knots = positions(@bodies[..first_bead])
+  beads = positions(@bodies[first_bead..after_beads])
   if @bag.move_to(knots, beads) {
     @zip.pass(tick_time)
     @bag.set_zipped(@zip.is_shut())
+    @snags.work_loose(edit @bodies)
   } else {
     // Everything stops dead where it was, as it would against a cover that can't give any more.
     @bodies = bodies_before.map(it => Body { ..it, velocity: Vector {}, spin: 0.0 })
+    @snags.catch_near(edit @bodies[..after_beads], @bag.trouble_spots(knots, beads))
     @zip.back_off()
     @refusals += 1
   }

@@ -1,6 +1,7 @@
 import random
 import ../referee { is_wound_around, longest_link }
 import ../rules/vector { at }
+import ./body { Kind }
 import ./shapes { area }
 
 const floor = Wall { area: area(-500.0, 600.0, 1700.0, 700.0) }
@@ -291,6 +292,67 @@ test "rough play never strains the rules" {
   }
 
   expect world.refusals == 0
+}
+
+// Ordinary play isn't known to cause a refusal, so these tests make a stretch of the cloth a ghost,
+// which beads fall through. The stretch is around the knot that's furthest in a direction.
+fn World.wear_through(edit self, direction: Vector) {
+  count = @first_bead()
+  worn = @bag.cover.find(@bag.cover.max_by(it => it.dot(direction)) else panic("it has knots"))
+  for offset in -6..=6 {
+    @bodies[((worn else 0) + offset).floor_mod(count)].kind = :ghost
+  }
+}
+
+fn World.darn(edit self) {
+  count = @first_bead()
+  for edit knot in @bodies[..count] { knot.kind = :knot }
+}
+
+type Strain = fist | pump | own_weight | wild_hand
+
+fn World.begin_strain(edit self, strain: Strain) {
+  match strain {
+    :fist => {
+      @wear_through(at(0.3, -1.0))
+      @press(at(200.0, 560.0))
+      @press(at(1000.0, 560.0))
+    }
+    :pump => {
+      @wear_through(at(0.0, -1.0))
+      @set_pumping(true)
+    }
+    :own_weight => @wear_through(at(1.0, 0.0))
+    :wild_hand => {
+      @press(@tip(at(0.0, -1.0)))
+      @press(at(F64.nan(), 0.0))
+    }
+  }
+}
+
+test "play goes on while the cause of a refusal lasts, and is as good as new once it ends" {
+  set_time_limit(2m)
+  ball = Placed { thing: :bowling_ball, position: at(1500.0, 564.0) }
+  var world = World([floor], at(600.0, 450.0), 500, contents: [ball])
+  world.run(2.0)
+  world.begin_strain(each(Strain.all))
+  world.run(3.0)
+  expect world.refusals > 0
+
+  // The strain goes on causing refusals, but few, and a ball that's dropped meanwhile lands.
+  refusals = world.refusals
+  world.bodies[world.after_beads()].position.y -= 200.0
+  world.run(3.0)
+  expect refusals < world.refusals <= refusals + 18
+  expect world.placed()[0].position.y > 560.0 and world.bag.inside_count() == 500
+
+  world.let_go()
+  world.set_pumping(false)
+  world.darn()
+  world.run(3.0)
+  settled = world.refusals
+  world.drag(world.tip(at(-1.0, 0.0)), at(-300.0, 550.0), 2.5)
+  expect world.tip(at(1.0, 0.0)).x < 550.0 and world.refusals == settled
 }
 
 test "a zipper that's closed on a heap of beads still shuts" {

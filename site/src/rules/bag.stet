@@ -1,7 +1,7 @@
 // The bag and the rules that it keeps. The physics only proposes where the cover and the beads go
 // next. A Bag decides whether they may, and the page draws nothing but what it has accepted.
 import ./mouth { Mouth }
-import ./outline { crosses_itself, edge_length, encloses }
+import ./outline { crosses_itself, edge_length, edges_cross, encloses }
 import ./vector { Vector }
 
 // The cover is a loop of knots, and no link between two of them is ever longer than this.
@@ -74,6 +74,10 @@ pub fn Bag.move_to(edit self, cover: [Vector], beads: [Vector]) -> Bool {
   }
 
   claim result == (keeps_limit and not crosses_itself(cover) and keeps_beads)
+  claim if identical(cover, old @cover) and identical(beads, (old @beads).map(it => it.position)) {
+    result
+  }
+
   claim if not result { identical(self, old self) }
   claim if result { identical(@cover, cover) }
   claim if result {
@@ -101,6 +105,24 @@ pub fn Bag.move_to(edit self, cover: [Vector], beads: [Vector]) -> Bool {
   @cover = cover
   @beads = moved
   true
+}
+
+// Where the links and beads now are that would break a rule if they made this move.
+pub fn Bag.trouble_spots(self, cover: [Vector], beads: [Vector]) -> List<Vector> {
+  require cover.size == @cover.size, beads.size == @beads.size
+
+  var spots = List<Vector>()
+  for link, knot in @cover {
+    is_crossed = link.any_below(earlier => edges_cross(cover, earlier, link))
+    if is_crossed or not edge_length(cover, link) <= link_limit { spots.push(knot) }
+  }
+
+  for i, bead in @beads {
+    moved = Bead { position: beads[i], is_inside: encloses(cover, beads[i]) }
+    if @is_leak(bead, cover, moved) { spots.push(bead.position) }
+  }
+
+  spots
 }
 
 // Whether a bead would have gone through the cloth, or through a zipper that's shut.

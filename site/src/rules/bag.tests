@@ -74,3 +74,16 @@ test "an open bag that's pulled away leaves a bead behind only through its mouth
   cover = square(8.0).map(knot => knot + shift)
   expect bag.move_to(cover, [at(2.0, 2.0), at(6.0, 6.0)]) == (shift == at(-3.0, 0.0))
 }
+
+test "the bag says where each kind of trouble is" {
+  bag = bag_of_two()
+  beads = [at(2.0, 2.0), at(6.0, 6.0)]
+  expect bag.trouble_spots(square(9.0), beads) == []
+  expect bag.trouble_spots(square(8.0), [at(2.0, 2.0), at(9.0, 6.0)]) == [at(6.0, 6.0)]
+
+  stretched = [at(0.0, 0.0), at(8.0, 0.0), at(8.0, 10.5), at(0.0, 8.0)]
+  expect bag.trouble_spots(stretched, beads) == [at(8.0, 0.0)]
+
+  twisted = [at(0.0, 0.0), at(7.0, 7.0), at(7.0, 0.0), at(0.0, 7.0)]
+  expect bag.trouble_spots(twisted, [at(1.0, 3.0), at(6.0, 3.0)]) == [at(8.0, 8.0)]
+}
