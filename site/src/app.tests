@@ -153,6 +153,30 @@ test "restarting puts everything back, even in the middle of a drag" {
   expect met_items(tab).has("Hands off") and is_drawn(tab, 320.0, 720.0)
 }
 
+test "an order to unzip that's still on its way doesn't open the next bag" {
+  tab = open_job("Doorway")
+  tab.press("z")
+  if each(false, true) { tab.press("r") } else { tab.click(role(:tab, "Pour")) }
+  wait(1s)
+  expect counts(tab) == [500, 0, 500] and tab.is_visible("Open the zipper")
+}
+
+test "no other control or key opens the zipper" {
+  tab = open_job("Doorway")
+  for label in ["Pump out the air", "See inside", "Sound", "Open the valve"] {
+    tab.click(label)
+    wait(200ms)
+  }
+
+  for key in ["space", "up", "p", "x", "m", "ctrl+z", "p", "enter"] {
+    tab.press_in(css("#room"), key)
+    wait(200ms)
+  }
+
+  drag(tab, [(100.0, 750.0), (400.0, 100.0)])
+  expect counts(tab) == [500, 0, 500] and tab.is_visible("Open the zipper")
+}
+
 test "the switches are remembered" {
   tab = open_job("Doorway")
   expect tab.is_checked("Sound") and tab.is_checked("See inside")

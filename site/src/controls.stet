@@ -15,8 +15,6 @@ table feel_of(is_pumping: Bool, percent: Int) -> Str {
 
 pub fn toggle_pump() { play.give(:set_pumping(not @air.is_pumping)) }
 
-pub fn toggle_zipper() { play.give(:set_zipped(not @is_zipped)) }
-
 pub view Pump() {
   <section class="pump" aria-label="Pump">
     <div class="readout">
@@ -45,7 +43,7 @@ pub view Beads() {
       <div><dt>"Spilled"</dt><dd>{play.gauges.spilled}</dd></div>
       <div><dt>"Beads"</dt><dd>{play.gauges.inside + play.gauges.spilled}</dd></div>
     </dl>
-    <button on.click={toggle_zipper()}>
+    <button on.click={play.toggle_zipper()}>
       if @is_zipped { "Open the zipper" } else { "Zip it up" }
     </button>
   </section>

@@ -9,7 +9,8 @@ import ./physics/body { Body }
 import ./physics/things { Placed }
 import ./physics/world { Press, ticks_a_second }
 import ./physics/zipper { Zipper }
-import ./rules/bag { Bead }
+import ./rules/bag { Bead, stays_sealed }
+import ./rules/outline { crosses_itself, edge_length, encloses }
 import ./rules/vector { Vector }
 
 pub unique type Engine { current: Attempt }
@@ -38,13 +39,44 @@ pub data Gauges {
   met: List<Bool> = [],
   percent_held: Int = 0,
   is_done: Bool = false,
+} where inside + spilled == bead_count
+
+export fn start(job: Job) -> Engine {
+  // Every job starts with the zipper shut.
+  claim result.current.room.bag.is_zipped and not result.current.room.bag.was_ever_opened
+
+  Engine { current: Attempt(job) }
 }
 
-export fn start(job: Job) -> Engine { Engine { current: Attempt(job) } }
-
 export fn advance(edit engine: Engine, orders: [Order], ticks: u8, pointer: Vector?) -> Scene {
-  for order in orders { engine.current.obey(order) }
-  for _ in 0..ticks { engine.current.tick() }
+  spec before = old engine.current.room.bag
+  spec unzips = orders.any(order => order is :set_zipped(false))
+
+  // The page is given a lawful cover, and true counts of the beads that are in it and out of it.
+  claim identical(result.cover, engine.current.room.bag.cover)
+  claim identical(result.beads, engine.current.room.bag.beads)
+  claim every link in 0..result.cover.size { edge_length(result.cover, link) <= 10.0 }
+  claim not crosses_itself(result.cover)
+  claim result.beads.size == 500 and result.gauges.inside + result.gauges.spilled == 500
+  claim result.gauges.inside == result.beads.count(it => encloses(result.cover, it.position))
+
+  // Whatever else the player does, a zipped bag stays sealed until there's an order to unzip it.
+  claim unzips or stays_sealed(before, engine.current.room.bag)
+  claim if before.is_zipped and not unzips { result.gauges.is_zipped and result.zip.is_shut() }
+  claim if not before.was_ever_opened and not unzips { result.gauges.inside == 500 }
+
+  for order in orders {
+    invariant unzips or stays_sealed(before, engine.current.room.bag)
+
+    engine.current.obey(order)
+  }
+
+  for _ in 0..ticks {
+    invariant unzips or stays_sealed(before, engine.current.room.bag)
+
+    engine.current.tick()
+  }
+
   room = engine.current.room
   Scene {
     seconds: F64(engine.current.ticks) / F64(ticks_a_second),

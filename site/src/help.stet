@@ -23,7 +23,7 @@ pub fn run_shortcut(event: KeyEvent) {
   shortcut = @listener.press(event, commands) else return
   match shortcut {
     :pump => controls.toggle_pump()
-    :zipper => controls.toggle_zipper()
+    :zipper => play.toggle_zipper()
     :cut_away => settings.toggle_cut_away()
     :sound => settings.toggle_sound()
     :restart => play.begin(play.job)

@@ -32,7 +32,14 @@ pub fn begin(chosen: Job) {
   @attempt_number += 1
 }
 
-pub fn give(order: Order) { @orders.push(order) }
+pub fn give(order: Order) {
+  // The hand and the pump can't order the zipper open. Only `toggle_zipper` can.
+  proved require order is not :set_zipped(false)
+
+  @orders.push(order)
+}
+
+pub fn toggle_zipper() { @orders.push(:set_zipped(not @gauges.is_zipped)) }
 
 // Plays the job until it's stopped, and shows each frame.
 pub fn run(pointer: fn() -> Vector?, show: fn(Scene)) {

@@ -1,7 +1,9 @@
 // One try at a job.
 import ../physics/world { World, ticks_a_second }
+import ../rules/bag { stays_sealed }
 import ../rules/vector { Vector }
 import ./jobs { Item, Job }
+import ./rooms { bead_count }
 
 // The whole checklist has to stay met for this long, so that a toppling sofa doesn't count.
 pub const ticks_to_hold = ticks_a_second * 3 / 2
@@ -15,8 +17,11 @@ pub type Attempt {
   pub readonly ticks: Int = 0,
   pub readonly ticks_held: Int = 0,
 }
+  claim @room.bag.starting_count == bead_count
 
 pub fn Attempt.new(job: Job) -> Attempt {
+  claim not result.room.bag.was_ever_opened
+
   Attempt { room: job.room.move_in(), checklist: job.checklist() }
 }
 
@@ -24,6 +29,8 @@ pub fn Attempt.new(job: Job) -> Attempt {
 pub fn Attempt.is_done(self) -> Bool { @ticks_held >= ticks_to_hold }
 
 pub fn Attempt.obey(edit self, order: Order) {
+  claim order is :set_zipped(false) or stays_sealed(old @room.bag, @room.bag)
+
   match order {
     :press(pointer) => @room.press(pointer)
     :let_go => @room.let_go()
@@ -33,6 +40,8 @@ pub fn Attempt.obey(edit self, order: Order) {
 }
 
 pub fn Attempt.tick(edit self) {
+  claim stays_sealed(old @room.bag, @room.bag)
+
   @room.tick()
   @ticks += 1
   if @is_done() { return }

@@ -1,5 +1,5 @@
 // A room with the bag in it.
-import ../rules/bag { Bag }
+import ../rules/bag { Bag, stays_sealed }
 import ../rules/outline { encloses }
 import ../rules/vector { Vector }
 import ./air { Air }
@@ -36,10 +36,18 @@ pub type World {
   // How many ticks the bag has refused, because they would have broken a rule.
   pub readonly refusals: Int = 0,
 }
-  // The bag is sealed whenever its zipper is drawn shut.
-  claim if @zip.is_shut() { @bag.is_zipped }
+  // The bag is sealed just when its zipper is drawn shut, and its mouth is where the zipper is.
+  claim @bag.is_zipped == @zip.is_shut()
+  claim @bag.mouth.first_knot == @zip.first_knot - 1 and @bag.mouth.last_knot == @zip.last_knot + 1
+  // An open bag holds no vacuum.
+  claim @zip.is_closing or (not @zip.is_shut() and @air == Air {})
+  // Nothing that can be done in a room makes or loses a bead, and only unzipping unseals the bag.
+  claim every method { @bag.starting_count == old @bag.starting_count }
+  claim every method except [set_zipped] { stays_sealed(old @bag, @bag) }
 
 pub fn World.new(walls: [Wall], bag_at: Vector, bead_count: Int, contents: [Placed] = []) -> World {
+  claim not result.bag.was_ever_opened and result.bag.starting_count == bead_count
+
   sewing.Pattern { knots, beads } = sewing.pattern(bag_at, bead_count)
   zip = Zipper(knots.size)
   bag = Bag.sewn(positions(knots), positions(beads), zip.mouth())
@@ -113,6 +121,9 @@ pub fn World.set_pumping(edit self, is_pumping: Bool) {
 }
 
 pub fn World.set_zipped(edit self, is_zipped: Bool) {
+  claim @zip.is_closing == is_zipped
+  claim if is_zipped { identical(@bag, old @bag) } else { not @bag.is_zipped }
+
   if is_zipped {
     @zip.is_closing = true
   } else {
@@ -129,7 +140,11 @@ pub fn World.tick(edit self) {
     every i, bead in old @bag.beads { @bag.beads[i].is_inside == bead.is_inside }
   }
 
-  claim @bag.starting_count == old @bag.starting_count
+  // At other times a bead gets in or out only through its mouth.
+  claim every i, bead in old @bag.beads {
+    @bag.beads[i].is_inside == bead.is_inside
+      or @bag.mouth.is_passed(old @bag.cover, bead.position, @bag.cover, @bag.beads[i].position)
+  }
 
   bodies_before = copy @bodies
   @air.pass(tick_time)

@@ -1,7 +1,6 @@
 import random
 import ../referee { is_wound_around, longest_link }
 import ../rules/vector { at }
-import ./body { Kind }
 import ./shapes { area }
 
 const floor = Wall { area: area(-500.0, 600.0, 1700.0, 700.0) }

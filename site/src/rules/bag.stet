@@ -29,6 +29,16 @@ pub type Bag {
   claim @beads.size == @starting_count
   claim @mouth.last_knot < @cover.size
 
+// If the bag was zipped then it still is, it hasn't been opened for the first time in between, and
+// every bead is on the side where it was.
+pub spec fn stays_sealed(before: Bag, after: Bag) -> Bool {
+  not before.is_zipped
+    or (after.is_zipped
+      and after.was_ever_opened == before.was_ever_opened
+      and after.beads.size == before.beads.size
+      and every i, bead in before.beads { after.beads[i].is_inside == bead.is_inside })
+}
+
 // Gives none if the cover is overstretched or tangled, or if it leaves a bead out.
 pub fn Bag.sewn(cover: [Vector], beads: [Vector], mouth: Mouth) -> Bag? {
   require mouth.last_knot < cover.size
