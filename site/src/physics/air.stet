@@ -1,6 +1,6 @@
 // The air in the bag. The pump makes nothing stiff by itself. It only lets the air outside press on
 // the cover, which then presses the beads together.
-import ./body { Body }
+import ./body { Body, are_only_pushed }
 
 const seconds_to_pump = 2.0
 const seconds_to_vent = 1.4
@@ -21,6 +21,8 @@ pub fn Air.pressure(self) -> F64 { full_pressure * @vacuum * @vacuum * @vacuum }
 
 // The knots run clockwise, so a quarter turn of each link points into the bag.
 pub fn Air.press_on(self, edit knots: [Body]) {
+  claim are_only_pushed(old knots, knots)
+
   half_pressure = @pressure() / 2.0
   for from in 0..knots.size {
     to = (from + 1) % knots.size

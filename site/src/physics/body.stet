@@ -26,8 +26,17 @@ pub data Body {
 
 pub fn Body.gap_to(self, point: Vector) -> F64 { @position.distance_to(point) - @radius }
 
+// Nothing about the bodies has changed but the forces that they have gathered.
+pub spec fn are_only_pushed(before: [Body], after: [Body]) -> Bool {
+  after.size == before.size and every i in 0..before.size {
+    identical(after[i], Body { ..before[i], force: after[i].force, torque: after[i].torque })
+  }
+}
+
 // Spends the force and the torque that have been gathered since the last step.
 pub fn Body.step(edit self) {
+  claim @force == Vector {} and @torque == 0.0
+
   if not @is_snagged { @move() }
   @force = Vector {}
   @torque = 0.0

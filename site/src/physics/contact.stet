@@ -1,7 +1,7 @@
 // A contact is a body and something so near it that the two may touch.
 import ../rules/forces { Grip, Meeting, Surface }
 import ../rules/vector { Vector }
-import ./body { Body, Kind }
+import ./body { Body, Kind, are_only_pushed }
 import ./shapes { Wall }
 
 pub type Partner = body(Int) | wall(Int)
@@ -21,6 +21,10 @@ table surface_of_kinds(first: Kind, second: Kind) -> Surface {
 }
 
 pub fn surface_between(first: Body, second: Body, reach: F64) -> Surface {
+  claim if first.kind == :knot and second.kind == :knot and first.mass == 1.0 {
+    result.friction == 0.0 and result.rolling == 0.0
+  }
+
   // A bead in a closing zipper has to slip to one side, or it would wedge the cover apart.
   if first.kind == :bead and reach < first.radius + second.radius {
     return Surface { friction: 0.0 }
@@ -43,8 +47,51 @@ fn heavy_surface(mass: F64) -> Surface {
   Surface { friction: 0.4, rolling: 0.04, hardness: mass / 6.0, deadness: mass * 2.0 }
 }
 
+pub spec fn Contact.joins(self, body: Int) -> Bool { @body == body or @partner == :body(body) }
+
+// The contact pushes only if its two sides are within reach, and grips only as hard as it pushes.
+pub spec fn Contact.is_lawful(self, bodies: [Body], walls: [Wall]) -> Bool {
+  body = bodies.get(@body) else return false
+  facing = match @partner {
+    :body(other) => bodies.get(other)?.position
+    :wall(wall) => walls.get(wall).map(it => it.core_near(body.position))
+  }
+
+  other = facing else return false
+  @holds_fairly(body.position.distance_to(other))
+}
+
+spec fn Contact.holds_fairly(self, distance: F64) -> Bool {
+  (@grip.push == 0.0 or (@grip.push > 0.0 and distance < @reach))
+    and @grip.slide_force.abs() <= @surface.friction * @grip.push
+    and @grip.roll_force.abs() <= @surface.rolling * @grip.push
+}
+
+pub fn press_together(edit contacts: [Contact], edit bodies: [Body], walls: [Wall]) {
+  claim are_only_pushed(old bodies, bodies)
+  claim every i, it in contacts {
+    identical(it, Contact { ..(old contacts)[i], grip: it.grip })
+  }
+
+  claim every it in contacts { it.is_lawful(old bodies, walls) }
+
+  // A body feels nothing unless one of its own contacts is pushing.
+  claim every i in 0..bodies.size {
+    identical(bodies[i], (old bodies)[i])
+      or any it in contacts { it.joins(i) and it.grip.push > 0.0 }
+  }
+
+  for edit contact in contacts { contact.act(edit bodies, walls) }
+}
+
 // Adds this contact's forces to the bodies that it joins.
 pub fn Contact.act(edit self, edit bodies: [Body], walls: [Wall]) {
+  claim are_only_pushed(old bodies, bodies)
+  claim identical(self, Contact { ..old self, grip: @grip }) and @is_lawful(old bodies, walls)
+  claim every i in 0..bodies.size {
+    identical(bodies[i], (old bodies)[i]) or (@joins(i) and @grip.push > 0.0)
+  }
+
   match @partner {
     :body(other) => {
       reaction = @press(edit bodies[@body], side_of(bodies[other])) else return
@@ -81,6 +128,20 @@ fn side_of(body: Body) -> Side {
 
 // Pushes on the body, and returns the equal and opposite push on its partner if they touch.
 fn Contact.press(edit self, edit body: Body, other: Side) -> Reaction? {
+  claim identical(self, Contact { ..old self, grip: @grip })
+  claim @holds_fairly((old body).position.distance_to(other.position))
+  claim (result is none) == (@grip.push == 0.0)
+  claim identical(body, Body { ..old body, force: body.force, torque: body.torque })
+  claim if result is none { identical(body, old body) }
+
+  // The force is the grip's and no more, along the line between the two and across it.
+  spec line = other.position - (old body).position
+  spec along = line / line.length()
+  claim if result is some(reaction) {
+    identical(reaction.force, along * @grip.push + along.turned() * @grip.slide_force)
+      and identical(body.force, (old body).force - reaction.force)
+  }
+
   offset = other.position - body.position
   if not 0.0 < offset.dot(offset) < @reach * @reach {
     @grip = Grip {}
@@ -111,6 +172,7 @@ fn Contact.press(edit self, edit body: Body, other: Side) -> Reaction? {
   }
 
   @grip = @grip.after(meeting, @surface)
+  if @grip.push == 0.0 { return none }
   force = normal * @grip.push + tangent * @grip.slide_force
   body.force -= force
   body.torque -= (@grip.slide_force + @grip.roll_force) * arm

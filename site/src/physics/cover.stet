@@ -1,9 +1,11 @@
 // The cover is a necklace of knots, too close together for a bead to slip between them.
 import ../rules/forces { Grip, Meeting, tension }
-import ./body { Body }
+import ./body { Body, are_only_pushed }
 import ./contact { cloth_on_cloth }
 
 pub fn pull_links(edit knots: [Body]) {
+  claim are_only_pushed(old knots, knots)
+
   for from in 0..knots.size {
     to = (from + 1) % knots.size
     link = knots[to].position - knots[from].position
@@ -28,6 +30,8 @@ pub fn knot_reach(first: Int, second: Int, knot_count: Int, thickness: F64) -> F
 const link_thickness = 2.5
 
 pub fn part_folds(edit knots: [Body]) {
+  claim are_only_pushed(old knots, knots)
+
   for crease in 0..knots.size {
     before = if crease == 0 { knots.size - 1 } else { crease - 1 }
     after = if crease + 1 == knots.size { 0 } else { crease + 1 }
@@ -39,6 +43,8 @@ pub fn part_folds(edit knots: [Body]) {
 }
 
 fn push_off_link(edit knots: [Body], knot: Int, from: Int, to: Int) {
+  claim are_only_pushed(old knots, knots)
+
   link = knots[to].position - knots[from].position
   along = (knots[knot].position - knots[from].position).dot(link) / link.dot(link)
   offset = knots[from].position + link * along - knots[knot].position

@@ -1,7 +1,7 @@
 // The player's hand. Its palm is a body that chases the pointer with limited strength, so it can't
 // force anything through a wall.
 import ../rules/vector { Vector }
-import ./body { Body, gravity }
+import ./body { Body, are_only_pushed, gravity }
 
 pub const fist_radius = 26.0
 const handful_radius = 38.0
@@ -56,7 +56,16 @@ fn handful(bodies: [Body], spot: Vector) -> List<Tether> {
   tethers
 }
 
+pub spec fn Hand.holds(self, body: Int) -> Bool {
+  any it in @tethers { it.body == body }
+}
+
 pub fn Hand.act(self, edit bodies: [Body], pointer: Vector) {
+  claim are_only_pushed(old bodies, bodies)
+  claim every i in 0..bodies.size {
+    i == @palm or @holds(i) or identical(bodies[i], (old bodies)[i])
+  }
+
   Body { position, velocity, .. } = copy bodies[@palm]
   wanted = ((pointer - position) * eagerness).limited_to(top_speed)
   var on_palm = ((wanted - velocity) * firmness).limited_to(@strength)
@@ -79,6 +88,9 @@ pub fn Hand.act(self, edit bodies: [Body], pointer: Vector) {
 
 // The wrist resists turning, so a stiff bag swings slowly into place and doesn't flail.
 fn Hand.steady(self, edit bodies: [Body]) {
+  claim are_only_pushed(old bodies, bodies)
+  claim every i in 0..bodies.size { @holds(i) or identical(bodies[i], (old bodies)[i]) }
+
   if @tethers.size < 2 { return }
   var middle = Vector {}
   for tether in @tethers { middle += bodies[tether.body].position / F64(@tethers.size) }

@@ -3,7 +3,8 @@ import ../rules/bag { Bag, stays_sealed }
 import ../rules/outline { encloses }
 import ../rules/vector { Vector }
 import ./air { Air }
-import ./body { Body }
+import ./body { Body, are_only_pushed }
+import ./contact { press_together }
 import ./cover
 import ./hand { Hand, fist_radius }
 import ./neighbors { Neighbors }
@@ -171,13 +172,29 @@ fn World.step(edit self) {
   claim identical(@bag, old @bag) and identical(@zip, old @zip)
 
   if @neighbors.is_stale(@bodies) { @find_contacts() }
-  for edit contact in @neighbors.contacts { contact.act(edit @bodies, @walls) }
+  @gather_forces()
+  for edit it in @bodies { it.step() }
+}
+
+// Every force but gravity and the air's drag comes from here.
+fn World.gather_forces(edit self) {
+  claim identical(@bag, old @bag) and identical(@zip, old @zip)
+  claim are_only_pushed(old @bodies, @bodies)
+  claim every it in @neighbors.contacts { it.is_lawful(old @bodies, @walls) }
+
+  // Pumped or not, a bead feels nothing unless something is pressing on it or the hand has it.
+  claim every i in @bag.cover.size..@bodies.size {
+    identical(@bodies[i], (old @bodies)[i])
+      or (@closed_hand is some(held) and (i == held.palm or held.holds(i)))
+      or any it in @neighbors.contacts { it.joins(i) and it.grip.push > 0.0 }
+  }
+
+  press_together(edit @neighbors.contacts, edit @bodies, @walls)
   knot_count = @first_bead()
   cover.pull_links(edit @bodies[..knot_count])
   cover.part_folds(edit @bodies[..knot_count])
   @air.press_on(edit @bodies[..knot_count])
   if @closed_hand is some(held) { held.act(edit @bodies, @pointer) }
-  for edit it in @bodies { it.step() }
 }
 
 fn World.find_contacts(edit self) {
