@@ -12,12 +12,19 @@ const full_pressure = 50_000.0
 pub data Air { is_pumping: Bool = false, vacuum: F64 = 0.0 }
 
 pub fn Air.pass(edit self, seconds: F64) {
+  claim if 0.0 <= old @vacuum <= 1.0 and 0.0 <= seconds <= 1.0 { 0.0 <= @vacuum <= 1.0 }
+
   change = if @is_pumping { seconds / seconds_to_pump } else { -seconds / seconds_to_vent }
   @vacuum = (@vacuum + change).clamp(0.0, 1.0)
 }
 
 // It starts gently, so that a slack cover is drawn in and doesn't slam shut.
-pub fn Air.pressure(self) -> F64 { full_pressure * @vacuum * @vacuum * @vacuum }
+pub fn Air.pressure(self) -> F64 {
+  claim if @vacuum == 0.0 { result == 0.0 }
+  claim if 0.0 <= @vacuum <= 1.0 { 0.0 <= result <= 50_000.001 }
+
+  full_pressure * @vacuum * @vacuum * @vacuum
+}
 
 // The knots run clockwise, so a quarter turn of each link points into the bag.
 pub fn Air.press_on(self, edit knots: [Body]) {

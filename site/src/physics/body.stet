@@ -36,6 +36,7 @@ pub spec fn are_only_pushed(before: [Body], after: [Body]) -> Bool {
 // Spends the force and the torque that have been gathered since the last step.
 pub fn Body.step(edit self) {
   claim @force == Vector {} and @torque == 0.0
+  claim identical(@radius, old @radius) and @is_snagged == old @is_snagged
 
   if not @is_snagged { @move() }
   @force = Vector {}

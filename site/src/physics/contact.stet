@@ -67,6 +67,15 @@ spec fn Contact.holds_fairly(self, distance: F64) -> Bool {
     and @grip.roll_force.abs() <= @surface.rolling * @grip.push
 }
 
+// The contact can't act across a gap, since its reach ends where its two sides' surfaces meet.
+pub spec fn Contact.needs_touch(self, bodies: [Body], walls: [Wall]) -> Bool {
+  body = bodies.get(@body) else return false
+  match @partner {
+    :body(other) => bodies.get(other) is some(it) and not @reach > body.radius + it.radius
+    :wall(wall) => walls.get(wall) is some(it) and not @reach > body.radius + it.rounding
+  }
+}
+
 pub fn press_together(edit contacts: [Contact], edit bodies: [Body], walls: [Wall]) {
   claim are_only_pushed(old bodies, bodies)
   claim every i, it in contacts {

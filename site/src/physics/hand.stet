@@ -1,5 +1,6 @@
 // The player's hand. Its palm is a body that chases the pointer with limited strength, so it can't
 // force anything through a wall.
+import ../rules/outline { is_in_range }
 import ../rules/vector { Vector }
 import ./body { Body, are_only_pushed, gravity }
 
@@ -27,6 +28,12 @@ pub type Hand { pub readonly palm: Int, tethers: List<Tether>, strength: F64 }
 // Closes a hand on the body at `target`, or makes a fist if there's none, and adds its palm to the
 // bodies.
 pub fn Hand.close(edit bodies: List<Body>, pointer: Vector, target: Vector?) -> Hand {
+  // A fist holds nothing, and a hand holds only what's within a handful of its target.
+  claim result.palm == (old bodies).size and identical(bodies[..result.palm], old bodies)
+  claim every it in result.tethers {
+    target is some(spot) and is_in_handful((old bodies).get(it.body), spot)
+  }
+
   palm = bodies.size
   spot = target else {
     bodies.push(Body { kind: :fist, position: pointer, radius: fist_radius, mass: palm_mass })
@@ -37,6 +44,10 @@ pub fn Hand.close(edit bodies: List<Body>, pointer: Vector, target: Vector?) -> 
   held_mass = tethers.map(tether => bodies[tether.body].mass).sum()
   bodies.push(Body { kind: :ghost, position: spot, radius: fist_radius, mass: palm_mass })
   Hand { palm, tethers, strength: min(full_strength, held_mass * strength_for_each_mass) }
+}
+
+spec fn is_in_handful(body: Body?, spot: Vector) -> Bool {
+  body is some(it) and (it.position == spot or it.position.distance_to(spot) <= 38.0)
 }
 
 // A heavy thing is picked up by itself, and anything else comes with what's around it.
@@ -95,15 +106,29 @@ fn Hand.steady(self, edit bodies: [Body]) {
   var middle = Vector {}
   for tether in @tethers { middle += bodies[tether.body].position / F64(@tethers.size) }
 
+  resistance = @resistance_about(middle, bodies)
+  for tether in @tethers {
+    edit held = bodies[tether.body]
+    held.force -= (held.position - middle).turned() * resistance
+  }
+}
+
+fn Hand.resistance_about(self, middle: Vector, bodies: [Body]) -> F64 {
+  // It only slows what's moving, so it can't hold a handful in any shape or at any angle.
+  spec is_still = is_in_range(middle) and every it in @tethers {
+    bodies.get(it.body) is some(held) and is_in_range(held.position) and held.velocity == Vector {}
+  }
+
+  claim if is_still { result == 0.0 }
+
   var momentum = 0.0, inertia = 1.0
   for tether in @tethers {
+    invariant if is_still { momentum == 0.0 and inertia >= 1.0 }
+
     arm = bodies[tether.body].position - middle
     momentum += arm.turned().dot(bodies[tether.body].velocity)
     inertia += arm.dot(arm)
   }
 
-  for tether in @tethers {
-    edit held = bodies[tether.body]
-    held.force -= (held.position - middle).turned() * (wrist_damping * momentum / inertia)
-  }
+  wrist_damping * momentum / inertia
 }

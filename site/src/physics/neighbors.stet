@@ -31,8 +31,11 @@ pub fn Neighbors.is_stale(self, bodies: [Body]) -> Bool {
 }
 
 // Finds the contacts afresh, and lets those that were already known keep their grip. `reach` is
-// given a body and an earlier one, and says how near they have to be to touch.
+// given a body and an earlier one, and says how near they have to be to touch. It can let them
+// sink into each other, but can't make them touch across a gap.
 pub fn Neighbors.refresh(edit self, bodies: [Body], walls: [Wall], reach: fn(Int, Int) -> F64) {
+  claim every it in @contacts { it.needs_touch(bodies, walls) }
+
   var fresh = Neighbors { found_at: bodies.map(body => body.position) }
   var grid = Grid.new(bodies.size)
   for index, body in bodies {
@@ -64,7 +67,7 @@ fn Neighbors.consider(
   offset = bodies[other].position - bodies[body].position
   nearest = bodies[body].radius + bodies[other].radius + margin
   if offset.dot(offset) >= nearest * nearest { return }
-  reach = reach_of(body, other)
+  reach = min(reach_of(body, other), bodies[body].radius + bodies[other].radius)
   if offset.dot(offset) >= (reach + margin) * (reach + margin) { return }
   surface = surface_between(bodies[body], bodies[other], reach)
   @contacts.push(Contact { body, partner: :body(other), reach, surface })

@@ -42,6 +42,7 @@ pub type World {
   claim @bag.mouth.first_knot == @zip.first_knot - 1 and @bag.mouth.last_knot == @zip.last_knot + 1
   // An open bag holds no vacuum.
   claim @zip.is_closing or (not @zip.is_shut() and @air == Air {})
+  claim 0.0 <= @air.vacuum <= 1.0
   // Nothing that can be done in a room makes or loses a bead, and only unzipping unseals the bag.
   claim every method { @bag.starting_count == old @bag.starting_count }
   claim every method except [set_zipped] { stays_sealed(old @bag, @bag) }
@@ -85,6 +86,8 @@ pub fn World.spot_to_grip(self, pointer: Vector) -> Vector? {
 }
 
 pub fn World.let_go(edit self) {
+  claim @closed_hand is none
+
   if @closed_hand.take() is some(held) { @bodies.truncate(held.palm) }
 }
 
@@ -147,6 +150,10 @@ pub fn World.tick(edit self) {
       or @bag.mouth.is_passed(old @bag.cover, bead.position, @bag.cover, @bag.beads[i].position)
   }
 
+  // Nothing is held still by a snag unless a tick has been refused.
+  claim @refusals == old @refusals + 1
+    or every i, it in old @bodies { it.is_snagged or not @bodies[i].is_snagged }
+
   bodies_before = copy @bodies
   @air.pass(tick_time)
   @find_contacts()
@@ -169,6 +176,11 @@ pub fn World.tick(edit self) {
 }
 
 fn World.step(edit self) {
+  proved require @contacts_need_touch()
+
+  claim @contacts_need_touch()
+  claim @bodies.size == (old @bodies).size
+  claim every i, it in old @bodies { @bodies[i].is_snagged == it.is_snagged }
   claim identical(@bag, old @bag) and identical(@zip, old @zip)
 
   if @neighbors.is_stale(@bodies) { @find_contacts() }
@@ -178,6 +190,9 @@ fn World.step(edit self) {
 
 // Every force but gravity and the air's drag comes from here.
 fn World.gather_forces(edit self) {
+  proved require @contacts_need_touch()
+
+  claim @contacts_need_touch()
   claim identical(@bag, old @bag) and identical(@zip, old @zip)
   claim are_only_pushed(old @bodies, @bodies)
   claim every it in @neighbors.contacts { it.is_lawful(old @bodies, @walls) }
@@ -197,7 +212,13 @@ fn World.gather_forces(edit self) {
   if @closed_hand is some(held) { held.act(edit @bodies, @pointer) }
 }
 
+spec fn World.contacts_need_touch(self) -> Bool {
+  every it in @neighbors.contacts { it.needs_touch(@bodies, @walls) }
+}
+
 fn World.find_contacts(edit self) {
+  claim @contacts_need_touch()
+
   knot_count = @first_bead()
   @neighbors.refresh(@bodies, @walls, (later, earlier) => {
     reach = @bodies[later].radius + @bodies[earlier].radius

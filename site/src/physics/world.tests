@@ -181,6 +181,66 @@ test "cloth with no beads in it stays limp under a full vacuum" {
   expect world.air.vacuum == 1.0 and world.height() < 380.0
 }
 
+// The force on a knot or a bead, worked out from nothing but where everything is. That's all there
+// is to it when nothing is moving, no contact has been strained, and no fold is sharp.
+fn plain_force(world: World, index: Int) -> Vector {
+  (it, knot_count) = (world.bodies[index], world.bag.cover.size)
+  var force = at(0.0, -1.4e6 * max(0.0, it.position.y + it.radius - 600.0))
+  for number, other in world.bodies {
+    if number == index { continue }
+    away = it.position - other.position
+    var touching = it.radius + other.radius, stiffness = 1.4e6
+    if it.kind == :knot and other.kind == :knot {
+      links = min((index - number).floor_mod(knot_count), (number - index).floor_mod(knot_count))
+      touching = min(touching, 0.5 + 2.2 * F64(links))
+      stiffness /= 2.0
+      if links == 1 {
+        pull = 18_000.0 * max(0.0, away.length() - 4.0) + 1.4e6 * max(0.0, away.length() - 7.5)
+        inward = if number == (index + 1) % knot_count { -away.turned() } else { away.turned() }
+        force += inward * (25_000.0 * world.air.vacuum) - away * (pull / away.length())
+      }
+    }
+
+    force += away * (stiffness * max(0.0, touching - away.length()) / away.length())
+  }
+
+  force
+}
+
+test "soft or pumped, a still bag has no forces but pressing, the links' pull and the air" {
+  var world = settled_world()
+  world.drag(at(600.0, 300.0), at(600.0, 545.0), 1.0)
+  world.let_go()
+  if each(false, true) { world.pump_out() }
+
+  world.bodies = world.bodies.map(it => Body { ..it, velocity: Vector {}, spin: 0.0 })
+  world.neighbors = Neighbors()
+  world.find_contacts()
+  world.gather_forces()
+  for index, it in world.bodies {
+    expect it.force.distance_to(plain_force(world, index)) < 0.01 and it.torque == 0.0
+  }
+}
+
+test "the forces within a tumbling bag can't push it along or turn it" {
+  var world = settled_world()
+  if each(false, true) { world.pump_out() }
+  world.drag(world.tip(at(1.0, 0.0)), at(600.0, -400.0), 1.5)
+  world.let_go()
+  world.run(0.1)
+  expect world.tip(at(0.0, 1.0)).y < 580.0
+
+  world.find_contacts()
+  world.gather_forces()
+  var push = Vector {}, turn = 0.0
+  for it in world.bodies {
+    push += it.force
+    turn += it.position.turned().dot(it.force) + it.torque
+  }
+
+  expect push.length() < 0.01 and turn.abs() < 1.0
+}
+
 // Opens the zipper, and hoists the other end of the bag.
 fn World.pour(edit self, seconds: F64) {
   @set_zipped(false)
