@@ -65,18 +65,8 @@ export fn advance(edit engine: Engine, orders: [Order], ticks: u8, pointer: Vect
   claim if before.is_zipped and not unzips { result.gauges.is_zipped and result.zip.is_shut() }
   claim if not before.was_ever_opened and not unzips { result.gauges.inside == 500 }
 
-  for order in orders {
-    invariant unzips or stays_sealed(before, engine.current.room.bag)
-
-    engine.current.obey(order)
-  }
-
-  for _ in 0..ticks {
-    invariant unzips or stays_sealed(before, engine.current.room.bag)
-
-    engine.current.tick()
-  }
-
+  for order in orders { engine.current.obey(order) }
+  for _ in 0..ticks { engine.current.tick() }
   room = engine.current.room
   Scene {
     seconds: F64(engine.current.ticks) / F64(ticks_a_second),

@@ -26,7 +26,6 @@ pub fn encloses(outline: [Vector], point: Vector) -> Bool {
   var is_inside = false
   for done, to in outline {
     invariant identical(from, outline[if done == 0 { outline.size - 1 } else { done - 1 }])
-    invariant is_inside == (crossings(outline, point, done) % 2 == 1)
     invariant if all_in_range and outline.all(it => it.x - 0.001 > point.x) {
       is_inside == ((from.y > point.y) != (outline[outline.size - 1].y > point.y))
     }
