@@ -43,6 +43,13 @@ pub fn Body.step(edit self) {
   @torque = 0.0
 }
 
+// The same step, in a form that a claim can use.
+pub fn Body.stepped(self) -> Body {
+  var next = copy self
+  next.step()
+  next
+}
+
 fn Body.move(edit self) {
   acceleration =
     @force / @mass + Vector { y: gravity * share_of_weight(@kind) } - @velocity * air_drag

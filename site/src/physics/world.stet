@@ -183,6 +183,11 @@ fn World.step(edit self) {
   claim every i, it in old @bodies { @bodies[i].is_snagged == it.is_snagged }
   claim identical(@bag, old @bag) and identical(@zip, old @zip)
 
+  // A bead that nothing has a hold on moves just as it would if it were alone.
+  claim every i in @bag.cover.size..@bodies.size {
+    identical(@bodies[i], (old @bodies)[i].stepped()) or @has_hold_on(i)
+  }
+
   if @neighbors.is_stale(@bodies) { @find_contacts() }
   @gather_forces()
   for edit it in @bodies { it.step() }
@@ -199,9 +204,7 @@ fn World.gather_forces(edit self) {
 
   // Pumped or not, a bead feels nothing unless something is pressing on it or the hand has it.
   claim every i in @bag.cover.size..@bodies.size {
-    identical(@bodies[i], (old @bodies)[i])
-      or (@closed_hand is some(held) and (i == held.palm or held.holds(i)))
-      or any it in @neighbors.contacts { it.joins(i) and it.grip.push > 0.0 }
+    identical(@bodies[i], (old @bodies)[i]) or @has_hold_on(i)
   }
 
   press_together(edit @neighbors.contacts, edit @bodies, @walls)
@@ -210,6 +213,11 @@ fn World.gather_forces(edit self) {
   cover.part_folds(edit @bodies[..knot_count])
   @air.press_on(edit @bodies[..knot_count])
   if @closed_hand is some(held) { held.act(edit @bodies, @pointer) }
+}
+
+spec fn World.has_hold_on(self, body: Int) -> Bool {
+  (@closed_hand is some(held) and (body == held.palm or held.holds(body)))
+    or any it in @neighbors.contacts { it.joins(body) and it.grip.push > 0.0 }
 }
 
 spec fn World.contacts_need_touch(self) -> Bool {
