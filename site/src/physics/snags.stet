@@ -6,7 +6,9 @@ import ../rules/vector { Vector }
 import ./body { Body }
 
 const first_reach = 24.0
-const ticks_to_free = 30
+
+// This is longer than the zipper takes to close, or a run of refusals could keep setting it back.
+const ticks_to_free = 40
 
 pub type Snags { reach: F64 = first_reach, ticks_left: Int = 0 }
 

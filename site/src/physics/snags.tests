@@ -14,10 +14,10 @@ test "trouble that goes on snags more and more, and within eight refusals a whol
   expect bodies.all(it => it.is_snagged)
 }
 
-test "a snag holds for half a second, and then is forgotten" {
+test "a snag holds for two thirds of a second, and then is forgotten" {
   var snags = Snags(), bodies = beads_at([0.0])
   snags.catch_near(edit bodies, [at(0.0, 0.0)])
-  for _ in 0..30 {
+  for _ in 0..40 {
     bodies[0].force = at(1e6, 0.0)
     bodies[0].step()
     snags.work_loose(edit bodies)

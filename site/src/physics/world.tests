@@ -414,6 +414,17 @@ test "play goes on while the cause of a refusal lasts, and is as good as new onc
   expect world.tip(at(1.0, 0.0)).x < 550.0 and world.refusals == settled
 }
 
+test "the zipper still shuts, and most ticks still count, when the whole cover keeps failing" {
+  var world = settled_world()
+  world.set_zipped(false)
+  world.set_zipped(true)
+  world.begin_strain(:wild_hand)
+  count = world.first_bead()
+  for edit knot in world.bodies[..count] { knot.kind = :ghost }
+  world.run(3.0)
+  expect world.bag.is_zipped and 0 < world.refusals <= 36
+}
+
 test "a zipper that's closed on a heap of beads still shuts" {
   var world = settled_world()
   world.pour(each(1.0, 1.5, 2.5))
