@@ -90,6 +90,27 @@ test "a cover that's been emptied and pumped flat stands up to rough play" {
   session.play_roughly(8, false)
 }
 
+// Spills some beads, lays the sofa down on them, and drops the kettlebell on it from the ceiling.
+test "a kettlebell that's dropped on a half-empty sofa doesn't stop the room" {
+  set_time_limit(2m)
+  var session = Session(:cargo, 135)
+  session.play([], 30)
+  far_end = session.scene.cover[session.scene.cover.size * 13 / 20]
+  pouring_ticks = 40 + session.rng.below(200)
+  session.play([:set_zipped(false), :press(far_end), :press(at(500.0, -100.0))], pouring_ticks)
+  session.play([:set_zipped(true)], 40)
+  session.play([:press(at(400.0 + session.rng.float() * 700.0, 400.0))], 60)
+  if session.rng.chance(0.5) { session.play([:set_pumping(true)], 1) }
+  for _ in 0..4 {
+    kettlebell = session.scene.placed[2].position
+    overhead = at(kettlebell.x.clamp(400.0, 1100.0), 0.0)
+    session.play([:let_go, :press(kettlebell), :press(overhead)], 70)
+    aim = session.scene.cover[session.rng.below(session.scene.cover.size)]
+    session.play([:press(at(aim.x.clamp(365.0, 1135.0), 0.0))], 40)
+    session.play([:let_go], 90)
+  }
+}
+
 // Free play has a shelf at y = 300, and the porch has the carton's side at x = 1060.
 test "the hand can't ram a heavy thing through a shelf" {
   var session = Session(:free_play, 0)
