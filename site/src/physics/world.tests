@@ -1,5 +1,5 @@
 import random
-import ../referee { is_wound_around, longest_link }
+import ../referee { crosses_itself, is_wound_around, longest_link }
 import ../rules/vector { at }
 import ./shapes { area }
 
@@ -351,6 +351,56 @@ test "rough play never strains the rules" {
   }
 
   expect world.refusals == 0
+}
+
+// A cover that's cut for `size` beads and holds only `kept`. The loose bodies are no part of the
+// bag.
+fn part_filled(size: Int, kept: Int, loose: [Body] = []) -> World {
+  sewing.Pattern { knots, beads } = sewing.pattern(at(600.0, 575.0 - 5.0 * F64(size).sqrt()), size)
+  zip = Zipper(knots.size)
+  bag = Bag.sewn(positions(knots), positions(beads[..kept]), zip.mouth()) else panic("they fit")
+  World { bag, zip, walls: [floor], contents: [], bodies: knots + beads[..kept] + loose }
+}
+
+// The bag judges only where a tick ends, so this also looks at each of the steps on the way.
+fn World.tick_watching_every_step(edit self) {
+  var ahead = copy self
+  ahead.find_contacts()
+  for _ in 0..steps_a_tick {
+    ahead.step()
+    knots = positions(ahead.bodies[..@first_bead()])
+    expect longest_link(knots) <= 10.0 and not crosses_itself(knots)
+    for bead in ahead.bodies[@first_bead()..@after_beads()] {
+      expect is_wound_around(knots, bead.position)
+    }
+  }
+
+  @tick()
+  expect @refusals == 0
+}
+
+// Nothing hits harder than a thing at top speed, and the less there is to cushion it the worse.
+test "no blow breaks a rule even for a moment, whatever lies in or under the cloth" {
+  set_time_limit(2m)
+  var rng = random.new(each(0..16))
+  spilled = List.filled_by(11, i => Body {
+    kind: :bead,
+    position: at(520.0 + F64(i) * 15.0 + rng.float() * 2.0, 593.0),
+    radius: sewing.bead_radius(rng.below(500)),
+  })
+
+  var world = part_filled(40, rng.below(12), loose: spilled)
+  world.run(0.5)
+  world.set_pumping(rng.chance(0.5))
+  world.run(2.0)
+  for _ in 0..30 {
+    thing = if rng.chance(0.7) { Thing.kettlebell } else { Thing.all[rng.below(Thing.all.size)] }
+    aim = world.bag.cover[rng.below(world.bag.cover.size)].x + rng.float() * 10.0 - 5.0
+    falling = Placed { thing, position: at(aim, 595.0 - world.height() - thing.radius) }
+    var struck = copy world
+    struck.bodies.push(Body { ..falling.as_body(), velocity: at(0.0, 1000.0) })
+    for _ in 0..5 { struck.tick_watching_every_step() }
+  }
 }
 
 // Ordinary play isn't known to cause a refusal, so these tests make a stretch of the cloth a ghost,
