@@ -73,6 +73,10 @@ const gathering = 18_000.0
 // Beyond this length its threads are straight, and it hardly gives at all.
 pub const taut_length = 7.5
 
+// A blow can drive a bead between two knots like a wedge, so beyond this length a link is stiffer
+// still. The steps would be unstable if every taut link were that stiff.
+const strained_length = 8.5
+
 // How hard a link of the cover pulls its two knots together.
 pub fn tension(length: F64, opening_speed: F64) -> F64 {
   // Cloth can't push, and slack cloth does nothing.
@@ -82,5 +86,6 @@ pub fn tension(length: F64, opening_speed: F64) -> F64 {
   if length <= gathered_length { return 0.0 }
   var pull = gathering * (length - gathered_length) + 0.2 * damping * opening_speed
   if length > taut_length { pull += stiffness * (length - taut_length) }
+  if length > strained_length { pull += 2.0 * stiffness * (length - strained_length) }
   if pull > 0.0 { pull } else { 0.0 }
 }
