@@ -18,6 +18,15 @@ fn settled_world() -> World {
   world
 }
 
+// A cover that's cut for `size` beads and holds only `kept`. The loose bodies are no part of the
+// bag.
+fn part_filled(size: Int, kept: Int, loose: [Body] = []) -> World {
+  sewing.Pattern { knots, beads } = sewing.pattern(at(600.0, 575.0 - 5.0 * F64(size).sqrt()), size)
+  zip = Zipper(knots.size)
+  bag = Bag.sewn(positions(knots), positions(beads[..kept]), zip.mouth()) else panic("they fit")
+  World { bag, zip, walls: [floor], contents: [], bodies: knots + beads[..kept] + loose }
+}
+
 type BeadCount = Int where 1 <= it <= 900
 
 test "a bag of any size can be sewn" (count: BeadCount) {
@@ -179,6 +188,30 @@ test "cloth with no beads in it stays limp under a full vacuum" {
   world.let_go()
   world.run(3.0)
   expect world.air.vacuum == 1.0 and world.height() < 380.0
+}
+
+// Takes away the floor from under one end of the bag, which is the right end if `side` is 1 and the
+// left if it's -1. Returns how far out from the ledge that end is once it has settled.
+fn World.reach_over_ledge(edit self, overhang: F64, side: F64) -> F64 {
+  edge = (@furthest(side) - overhang) * side
+  far_edge = edge - 1000.0 * side
+  @walls = [Wall { area: area(min(edge, far_edge), 600.0, max(edge, far_edge), 900.0) }]
+  @run(3.0)
+  @furthest(side) - edge * side
+}
+
+fn World.furthest(self, side: F64) -> F64 {
+  @bag.cover.map(knot => knot.x * side).max() else panic("it has knots")
+}
+
+// Two layers that hang straight down reach 13.5 out, and the fold at their end is a little fatter.
+const limp_reach = 20.0
+
+test "an empty cover hangs straight down from a ledge under a full vacuum" {
+  var world = part_filled(500, 0)
+  world.run(2.0)
+  world.pump_out()
+  expect world.reach_over_ledge(40.0, 1.0) < limp_reach
 }
 
 // The force on a knot or a bead, worked out from nothing but where everything is. That's all there
@@ -351,15 +384,6 @@ test "rough play never strains the rules" {
   }
 
   expect world.refusals == 0
-}
-
-// A cover that's cut for `size` beads and holds only `kept`. The loose bodies are no part of the
-// bag.
-fn part_filled(size: Int, kept: Int, loose: [Body] = []) -> World {
-  sewing.Pattern { knots, beads } = sewing.pattern(at(600.0, 575.0 - 5.0 * F64(size).sqrt()), size)
-  zip = Zipper(knots.size)
-  bag = Bag.sewn(positions(knots), positions(beads[..kept]), zip.mouth()) else panic("they fit")
-  World { bag, zip, walls: [floor], contents: [], bodies: knots + beads[..kept] + loose }
 }
 
 // The bag judges only where a tick ends, so this also looks at each of the steps on the way.
