@@ -197,6 +197,7 @@ fn World.reach_over_ledge(edit self, overhang: F64, side: F64) -> F64 {
   far_edge = edge - 1000.0 * side
   @walls = [Wall { area: area(min(edge, far_edge), 600.0, max(edge, far_edge), 900.0) }]
   @run(3.0)
+  expect @height() > 0.0
   @furthest(side) - edge * side
 }
 
@@ -204,14 +205,24 @@ fn World.furthest(self, side: F64) -> F64 {
   @bag.cover.map(knot => knot.x * side).max() else panic("it has knots")
 }
 
-// Two layers that hang straight down reach 13.5 out, and the fold at their end is a little fatter.
-const limp_reach = 20.0
+// Two layers that are drawn flat and hang straight down reach 13.5 out.
+const limp_reach = 16.0
 
 test "an empty cover hangs straight down from a ledge under a full vacuum" {
   var world = part_filled(500, 0)
   world.run(2.0)
   world.pump_out()
   expect world.reach_over_ledge(40.0, 1.0) < limp_reach
+}
+
+test "a vacuum stiffens no bare cover, whatever its size and however much of either end hangs" {
+  set_time_limit(2m)
+  var rng = random.new(each(0..12))
+  var world = part_filled(400 + rng.below(400), 0)
+  world.run(2.0)
+  world.pump_out()
+  side = if rng.chance(0.5) { 1.0 } else { -1.0 }
+  expect world.reach_over_ledge(30.0 + rng.float() * 20.0, side) < limp_reach
 }
 
 // The force on a knot or a bead, worked out from nothing but where everything is. That's all there
