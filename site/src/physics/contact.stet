@@ -12,6 +12,10 @@ pub data Contact { body: Int, partner: Partner, reach: F64, surface: Surface, gr
 // Cloth slides freely over cloth, so that a folded cover adds no stiffness of its own.
 pub const cloth_on_cloth = Surface { friction: 0.0, hardness: 0.5, deadness: 0.5 }
 
+// Two rows of hard knots would mesh like gears when a vacuum pressed them together. With padding,
+// each knot rests on several at once, and feels no bumps.
+const layer_on_layer = Surface { ..cloth_on_cloth, is_padded: true }
+
 table surface_of_kinds(first: Kind, second: Kind) -> Surface {
   :knot | :knot => cloth_on_cloth
   :fist | _     => Surface { friction: 0.2 }
@@ -28,6 +32,11 @@ pub fn surface_between(first: Body, second: Body, reach: F64) -> Surface {
   // A bead in a closing zipper has to slip to one side, or it would wedge the cover apart.
   if first.kind == :bead and reach < first.radius + second.radius {
     return Surface { friction: 0.0 }
+  }
+
+  // Knots that are close along the cover have less reach, and are in the same layer.
+  if first.kind == :knot and second.kind == :knot and reach == first.radius + second.radius {
+    return layer_on_layer
   }
 
   lighter = min(first.mass, second.mass)

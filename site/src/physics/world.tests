@@ -238,8 +238,11 @@ fn plain_force(world: World, index: Int) -> Vector {
       links = min((index - number).floor_mod(knot_count), (number - index).floor_mod(knot_count))
       touching = min(touching, 0.5 + 2.2 * F64(links))
       stiffness /= 2.0
+      if links >= 4 { stiffness *= ((touching - away.length()) / 3.5).powi(2) }
       if links == 1 {
-        pull = 18_000.0 * max(0.0, away.length() - 4.0) + 1.4e6 * max(0.0, away.length() - 7.5)
+        pull = 18_000.0 * max(0.0, away.length() - 4.0)
+          + 1.4e6 * max(0.0, away.length() - 7.5)
+          + 2.8e6 * max(0.0, away.length() - 8.5)
         inward = if number == (index + 1) % knot_count { -away.turned() } else { away.turned() }
         force += inward * (25_000.0 * world.air.vacuum) - away * (pull / away.length())
       }

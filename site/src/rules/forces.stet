@@ -12,13 +12,17 @@ const sideways_share = 0.45
 
 pub type Coefficient = F64 where 0.0 <= it <= 2.0
 
-// How two things behave where they meet. The last two fields are 1 for a pair of beads.
+// How two things behave where they meet. Hardness and deadness are 1 for a pair of beads.
 pub data Surface {
   friction: Coefficient,
   rolling: Coefficient = 0.0,
   hardness: F64 = 1.0,
   deadness: F64 = 1.0,
+  is_padded: Bool = false,
 }
+
+// A padded surface is softer than a plain one until it's squashed this deep, and firmer after that.
+const padding = 3.5
 
 // How far two things overlap, and how fast they are moving against each other.
 pub data Meeting { overlap: F64, closing: F64, sliding: F64, rolling: F64 }
@@ -44,8 +48,9 @@ pub fn Grip.after(self, meeting: Meeting, surface: Surface) -> Grip {
   claim result.slide_force.abs() <= surface.friction * result.push
   claim result.roll_force.abs() <= surface.rolling * result.push
 
-  push =
-    stiffness * surface.hardness * meeting.overlap + damping * surface.deadness * meeting.closing
+  depth = meeting.overlap / padding
+  squash = if surface.is_padded { meeting.overlap * depth * depth } else { meeting.overlap }
+  push = stiffness * surface.hardness * squash + damping * surface.deadness * meeting.closing
   if not (meeting.overlap > 0.0 and 0.0 < push < F64.infinity()) { return Grip {} }
 
   spring = stiffness * sideways_share * surface.hardness * step_time
