@@ -13,7 +13,7 @@ table feel_of(is_pumping: Bool, percent: Int) -> Str {
   false | _   => "Sighing"
 }
 
-pub fn toggle_pump() { play.give(:set_pumping(not @air.is_pumping)) }
+pub fn toggle_pump() { play.give(:toggle_pump) }
 
 pub view Pump() {
   <section class="pump" aria-label="Pump">

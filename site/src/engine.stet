@@ -50,7 +50,7 @@ export fn start(job: Job) -> Engine {
 
 export fn advance(edit engine: Engine, orders: [Order], ticks: u8, pointer: Vector?) -> Scene {
   spec before = old engine.current.room.bag
-  spec unzips = orders.any(order => order is :set_zipped(false))
+  spec unzips = orders.any(order => order is :toggle_zipper)
 
   // The page is given a lawful cover, and true counts of the beads that are in it and out of it.
   claim identical(result.cover, engine.current.room.bag.cover)

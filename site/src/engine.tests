@@ -57,8 +57,8 @@ fn Session.some_assault(edit self) -> List<Order> {
 fn Session.play_roughly(edit self, turns: Int, may_unzip: Bool) {
   for _ in 0..turns {
     var orders = @some_assault()
-    if @rng.chance(0.25) { orders.push(:set_pumping(not @scene.gauges.air.is_pumping)) }
-    if may_unzip and @rng.chance(0.3) { orders.push(:set_zipped(not @scene.gauges.is_zipped)) }
+    if @rng.chance(0.25) { orders.push(:toggle_pump) }
+    if may_unzip and @rng.chance(0.3) { orders.push(:toggle_zipper) }
     @play(orders, 5 + @rng.below(80))
   }
 }
@@ -75,7 +75,7 @@ test "rough play in every room spills beads only through the zipper" {
   set_time_limit(5m)
   job = each(Job.all)
   var session = Session(job, 100 * each(0..rounds) + 10 + Int(job))
-  session.play([:set_zipped(false)], 90)
+  session.play([:toggle_zipper], 90)
   expect session.scene.gauges.spilled > 0
   session.play_roughly(12, true)
 }
@@ -84,8 +84,8 @@ test "a cover that's been emptied and pumped flat stands up to rough play" {
   set_time_limit(5m)
   var session = Session(:cargo, each(0..rounds))
   far_end = session.scene.cover[session.scene.cover.size * 13 / 20]
-  session.play([:set_zipped(false), :press(far_end), :press(at(500.0, -100.0))], 360)
-  session.play([:set_zipped(true), :set_pumping(true), :let_go], 130)
+  session.play([:toggle_zipper, :press(far_end), :press(at(500.0, -100.0))], 360)
+  session.play([:toggle_zipper, :toggle_pump, :let_go], 130)
   expect session.scene.gauges.inside < 50 and session.scene.gauges.air.vacuum == 1.0
   session.play_roughly(8, false)
 }
@@ -97,10 +97,10 @@ test "a kettlebell that's dropped on a half-empty sofa doesn't stop the room" {
   session.play([], 30)
   far_end = session.scene.cover[session.scene.cover.size * 13 / 20]
   pouring_ticks = 40 + session.rng.below(200)
-  session.play([:set_zipped(false), :press(far_end), :press(at(500.0, -100.0))], pouring_ticks)
-  session.play([:set_zipped(true)], 40)
+  session.play([:toggle_zipper, :press(far_end), :press(at(500.0, -100.0))], pouring_ticks)
+  session.play([:toggle_zipper], 40)
   session.play([:press(at(400.0 + session.rng.float() * 700.0, 400.0))], 60)
-  if session.rng.chance(0.5) { session.play([:set_pumping(true)], 1) }
+  if session.rng.chance(0.5) { session.play([:toggle_pump], 1) }
   for _ in 0..4 {
     kettlebell = session.scene.placed[2].position
     overhead = at(kettlebell.x.clamp(400.0, 1100.0), 0.0)
@@ -126,7 +126,7 @@ test "a fist can't crush loose beads through the carton's side" {
   var session = Session(:pour, 0)
   session.play([], 90)
   session.play([:press(at(320.0, 470.0)), :press(at(600.0, 480.0))], 120)
-  session.play([:let_go, :set_zipped(false)], 180)
+  session.play([:let_go, :toggle_zipper], 180)
   expect session.scene.gauges.in_carton > 50
   for y in [770.0, 755.0, 740.0] {
     session.play([:let_go, :press(at(700.0, y)), :press(at(2000.0, y))], 60)

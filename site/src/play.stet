@@ -34,12 +34,12 @@ pub fn begin(chosen: Job) {
 
 pub fn give(order: Order) {
   // The hand and the pump can't order the zipper open. Only `toggle_zipper` can.
-  proved require order is not :set_zipped(false)
+  proved require order is not :toggle_zipper
 
   @orders.push(order)
 }
 
-pub fn toggle_zipper() { @orders.push(:set_zipped(not @gauges.is_zipped)) }
+pub fn toggle_zipper() { @orders.push(:toggle_zipper) }
 
 // Plays the job until it's stopped, and shows each frame.
 pub fn run(pointer: fn() -> Vector?, show: fn(Scene)) {

@@ -8,7 +8,8 @@ import ./rooms { bead_count }
 // The whole checklist has to stay met for this long, so that a toppling sofa doesn't count.
 pub const ticks_to_hold = ticks_a_second * 3 / 2
 
-pub type Order = press(Vector) | let_go | set_pumping(Bool) | set_zipped(Bool)
+// An order to toggle doesn't say which way, since what the page last saw may be out of date.
+pub type Order = press(Vector) | let_go | toggle_pump | toggle_zipper
 
 pub type Attempt {
   pub readonly room: World,
@@ -29,13 +30,13 @@ pub fn Attempt.new(job: Job) -> Attempt {
 pub fn Attempt.is_done(self) -> Bool { @ticks_held >= ticks_to_hold }
 
 pub fn Attempt.obey(edit self, order: Order) {
-  claim order is :set_zipped(false) or stays_sealed(old @room.bag, @room.bag)
+  claim order is :toggle_zipper or stays_sealed(old @room.bag, @room.bag)
 
   match order {
     :press(pointer) => @room.press(pointer)
     :let_go => @room.let_go()
-    :set_pumping(is_pumping) => @room.set_pumping(is_pumping)
-    :set_zipped(is_zipped) => @room.set_zipped(is_zipped)
+    :toggle_pump => @room.set_pumping(not @room.air.is_pumping)
+    :toggle_zipper => @room.set_zipped(not @room.zip.is_closing)
   }
 }
 

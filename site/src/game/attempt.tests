@@ -30,7 +30,7 @@ fn Attempt.drag(edit self, path: [Vector]) {
 }
 
 fn Attempt.pump(edit self) {
-  @obey(:set_pumping(true))
+  @obey(:toggle_pump)
   @wait(2.1)
 }
 
@@ -110,7 +110,7 @@ test "a sofa that's cast in the pit stands on end, until the valve is opened" {
 
   attempt.wait(5.0)
   expect attempt.tip(0.0, -1.0).y < 200.0
-  attempt.obey(:set_pumping(false))
+  attempt.obey(:toggle_pump)
   attempt.wait(3.0)
   expect attempt.tip(0.0, -1.0).y > 280.0
 }
@@ -138,7 +138,7 @@ test "a stiff sofa bridges the stairwell with the cat, and a soft one falls in" 
   attempt.drag([at(1360.0, 204.0), at(800.0, 200.0), at(800.0, 350.0)])
   expect attempt.ends_done()
 
-  attempt.obey(:set_pumping(false))
+  attempt.obey(:toggle_pump)
   attempt.wait(3.0)
   expect attempt.tip(0.0, 1.0).y > 740.0
 }
@@ -147,7 +147,7 @@ test "a stiff sofa bridges the stairwell with the cat, and a soft one falls in" 
 fn poured(beads: Int) -> Attempt {
   var attempt = begin(:pour)
   attempt.drag([at(320.0, 470.0), at(600.0, 480.0)])
-  attempt.obey(:set_zipped(false))
+  attempt.obey(:toggle_zipper)
   attempt.obey(:press(attempt.tip(-1.0, 0.0)))
   for ticks in 0..900 {
     if attempt.room.bag.spilled_count() >= beads { break }
@@ -155,7 +155,7 @@ fn poured(beads: Int) -> Attempt {
     attempt.tick()
   }
 
-  attempt.obey(:set_zipped(true))
+  attempt.obey(:toggle_zipper)
   attempt
 }
 
