@@ -17,6 +17,7 @@ pub fn toggle_sound() {
   claim speaker.wake called
 
   @choices.change(it => it.has_sound = not it.has_sound)
+  speaker.wake()
 }
 
 pub view Settings() {
