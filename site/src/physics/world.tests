@@ -269,6 +269,29 @@ test "soft or pumped, a still bag has no forces but pressing, the links' pull an
   }
 }
 
+// The claims would let the pump stiffen beads that touch, by friction or drag, and the model above
+// has nothing moving. So this kneads the same beads twice, in a cover that's held still.
+test "the pump can't reach the beads except by moving the cover" {
+  var soft = settled_world()
+  soft.press(at(600.0, 540.0))
+  var pumped = copy soft
+  pumped.air = Air { is_pumping: true, vacuum: each(0.3, 1.0) }
+  before = soft.bag
+  soft.knead_in_held_cover()
+  pumped.knead_in_held_cover()
+  expect deformation(before, soft.bag) > 10.0 and soft.refusals == 0
+  expect pumped.bodies == soft.bodies
+}
+
+fn World.knead_in_held_cover(edit self) {
+  count = @first_bead()
+  @press(at(700.0, 560.0))
+  for _ in 0..30 {
+    for edit knot in @bodies[..count] { knot.is_snagged = true }
+    @tick()
+  }
+}
+
 test "the forces within a tumbling bag can't push it along or turn it" {
   var world = settled_world()
   if each(false, true) { world.pump_out() }
