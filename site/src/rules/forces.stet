@@ -48,8 +48,7 @@ pub fn Grip.after(self, meeting: Meeting, surface: Surface) -> Grip {
   claim result.slide_force.abs() <= surface.friction * result.push
   claim result.roll_force.abs() <= surface.rolling * result.push
 
-  depth = meeting.overlap / padding
-  squash = if surface.is_padded { meeting.overlap * depth * depth } else { meeting.overlap }
+  squash = if surface.is_padded { through_padding(meeting.overlap) } else { meeting.overlap }
   push = stiffness * surface.hardness * squash + damping * surface.deadness * meeting.closing
   if not (meeting.overlap > 0.0 and 0.0 < push < F64.infinity()) { return Grip {} }
 
@@ -65,6 +64,8 @@ pub fn Grip.after(self, meeting: Meeting, surface: Surface) -> Grip {
     roll_strain,
   }
 }
+
+fn through_padding(overlap: F64) -> F64 { overlap * (overlap / padding) * (overlap / padding) }
 
 fn within(force: F64, most: F64) -> F64 {
   if force > most { most } else if force >= -most { force } else { -most }
