@@ -1,5 +1,5 @@
 // The page tests name places in the room's own units, whatever size it's shown at.
-import test_tabs { BrowserTab, TestColor, css, open_tab, role, wait }
+import test_tabs { BrowserTab, TestColor, css, open_blank_tab, open_tab, role, wait }
 
 fn scale_of(tab: BrowserTab) -> F64 { tab.bounding_box(css("#room")).width / 1500.0 }
 
@@ -8,6 +8,15 @@ pub fn open_job(label: Str) -> BrowserTab {
   tab = open_tab("/")
   tab.set_frame_rate(20)
   tab.click(role(:tab, label))
+  wait(2s)
+  tab
+}
+
+pub fn open_with_touch() -> BrowserTab {
+  tab = open_blank_tab()
+  tab.add_touch_screen()
+  tab.visit("/")
+  tab.set_frame_rate(20)
   wait(2s)
   tab
 }
@@ -59,3 +68,8 @@ pub fn counts(tab: BrowserTab) -> List<Int> {
 }
 
 pub fn met_items(tab: BrowserTab) -> List<Text> { tab.texts(css(".job li.met")) }
+
+pub fn is_holding(tab: BrowserTab) -> Bool {
+  wait(200ms)
+  not met_items(tab).has("Hands off")
+}

@@ -1,21 +1,7 @@
-import test_tabs { BrowserTab, css, open_blank_tab, wait }
-import ./helpers { color, counts, hold_along, is_drawn, met_items, open_job, point, slide, touch }
+import test_tabs { css, wait }
+import ./helpers { color, counts, hold_along, is_drawn, is_holding, open_job, open_with_touch, point, slide, touch }
 
 with test_tabs
-
-fn is_holding(tab: BrowserTab) -> Bool {
-  wait(200ms)
-  not met_items(tab).has("Hands off")
-}
-
-fn open_with_touch() -> BrowserTab {
-  tab = open_blank_tab()
-  tab.add_touch_screen()
-  tab.visit("/")
-  tab.set_frame_rate(20)
-  wait(2s)
-  tab
-}
 
 test "a drag that starts in the air is a fist, which dents the sofa" {
   tab = open_job("Cargo")
