@@ -1,3 +1,4 @@
+import random
 import test_tabs { BrowserTab, css, wait }
 import ./helpers { counts, is_drawn, is_holding, open_job, open_with_touch, slide, touch }
 
@@ -87,4 +88,90 @@ test "Enter that's held down on the zipper's button acts once" {
   tab.key_up("enter")
   wait(200ms)
   expect tab.is_visible("Zip it up")
+}
+
+table Gesture      | is_press: Bool {
+  tap              | true
+  shaky_tap        | true
+  click            | true
+  enter            | true
+  space            | true
+  slide_away       | false
+  slide_just_off   | false
+  slide_off_and_on | false
+  slide_on         | false
+  canceled         | false
+}
+
+// A slide leaves by whichever side `way` points to, or comes from there.
+fn perform(tab: BrowserTab, gesture: Gesture, button: Str, way: (F64, F64)) {
+  box = tab.bounding_box(button)
+  path: List<F64> = match gesture {
+    :tap => return tap(tab, button)
+    :click => return tab.click(button)
+    :enter | :space => return tab.press_in(button, gesture.name)
+    :shaky_tap => [-12.0, -8.0]
+    :slide_away => [-10.0, 20.0]
+    :slide_just_off => [-3.0, 3.0]
+    :slide_off_and_on => [-10.0, 20.0, -10.0]
+    :slide_on => [30.0, -10.0]
+    :canceled => [-10.0]
+  }
+
+  // The path is in pixels beyond the button's edge, and these are measured from the page's corner.
+  page = tab.bounding_box(css("main"))
+  for i, beyond in path {
+    x = box.x - page.x + box.width / 2.0 + way.0 * (box.width / 2.0 + beyond)
+    y = box.y - page.y + box.height / 2.0 + way.1 * (box.height / 2.0 + beyond)
+    if i == 0 {
+      tab.finger_down(css("main"), x, y, finger: 2)
+    } else {
+      tab.finger_move(css("main"), x, y, finger: 2)
+    }
+  }
+
+  if gesture == :canceled { tab.cancel_touch() } else { tab.finger_up(finger: 2) }
+}
+
+test "each press of either button acts once, and nothing else does, with or without the sofa held" {
+  set_time_limit(3m)
+  var rng = random.new(each(0..2))
+  is_held = each(false, true)
+  tab = open_with_touch()
+  if is_held { hold_sofa_up(tab) }
+  var turns = Gesture.all.flat_map(it => [(it, pump_button), (it, zipper_button)])
+  rng.shuffle(edit turns)
+  var is_shut = true, is_pumping = false
+  for (gesture, button) in turns {
+    // A disabled button can be touched, but a test can't click it or give it the focus.
+    if button == pump_button and not is_shut and gesture is :click | :enter | :space {
+      tab.press("z")
+      is_shut = true
+      wait(100ms)
+    }
+
+    perform(tab, gesture, button, [(0.0, -1.0), (0.0, 1.0), (-1.0, 0.0), (1.0, 0.0)][rng.below(4)])
+    if gesture.is_press {
+      is_pumping = button == pump_button and is_shut and not is_pumping
+      if button == zipper_button { is_shut = not is_shut }
+    }
+
+    expect is_holding(tab) == (is_held and gesture != :canceled)
+    shown = (gesture, tab.is_visible("Open the zipper"), tab.is_visible("Open the valve"))
+    expect shown == (gesture, is_shut, is_pumping)
+    if is_held and gesture == :canceled { hold_sofa_up(tab) }
+  }
+}
+
+test "a finger that scrolls the controls from a button doesn't press it" {
+  tab = open_with_touch()
+  tab.resize(844, 390)
+  button = each(pump_button, zipper_button)
+  put_finger_on(tab, button)
+  before = tab.bounding_box(button).y
+  tab.finger_move(button, 60.0, -40.0, finger: 2)
+  tab.finger_up(finger: 2)
+  wait(200ms)
+  expect tab.bounding_box(button).y < before - 20.0
+  expect tab.is_visible("Open the zipper") and tab.is_visible("Soft")
 }
