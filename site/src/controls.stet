@@ -1,6 +1,7 @@
 // The controls beside the picture.
 import icons { Icon }
 import ./play
+import ./tap_button { TapButton }
 
 live air = play.gauges.air
 live is_zipped = play.gauges.is_zipped
@@ -24,7 +25,7 @@ pub view Pump() {
         <small>"Vacuum " <span class="reading">"{@vacuum_percent}%"</span></small>
       </p>
     </div>
-    <button class="primary" disabled={not @is_zipped} on.click={toggle_pump()}>
+    <TapButton class="primary" disabled={not @is_zipped} on.press={toggle_pump()}>
       if not @is_zipped {
         "Zip it up to pump"
       } else if @air.is_pumping {
@@ -32,7 +33,7 @@ pub view Pump() {
       } else {
         <Icon name={icons.gauge}/>"Pump out the air"
       }
-    </button>
+    </TapButton>
   </section>
 }
 
@@ -43,9 +44,9 @@ pub view Beads() {
       <div><dt>"Spilled"</dt><dd>{play.gauges.spilled}</dd></div>
       <div><dt>"Beads"</dt><dd>{play.gauges.inside + play.gauges.spilled}</dd></div>
     </dl>
-    <button on.click={play.toggle_zipper()}>
+    <TapButton on.press={play.toggle_zipper()}>
       if @is_zipped { "Open the zipper" } else { "Zip it up" }
-    </button>
+    </TapButton>
   </section>
 }
 

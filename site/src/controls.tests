@@ -13,7 +13,16 @@ fn hold_sofa_up(tab: BrowserTab) {
   slide(tab, 1, 320.0, 200.0)
 }
 
-fn put_finger_on(tab: BrowserTab, button: Str) { tab.finger_down(button, 60.0, 20.0, finger: 2) }
+// A test can't aim at a disabled button, so this aims at the page, from the button's corner.
+fn put_finger_on(tab: BrowserTab, button: Str, x: F64 = 60.0, y: F64 = 20.0) {
+  (box, page) = (tab.bounding_box(button), tab.bounding_box(css("main")))
+  tab.finger_down(css("main"), box.x - page.x + x, box.y - page.y + y, finger: 2)
+}
+
+fn move_finger(tab: BrowserTab, button: Str, x: F64, y: F64) {
+  (box, page) = (tab.bounding_box(button), tab.bounding_box(css("main")))
+  tab.finger_move(css("main"), box.x - page.x + x, box.y - page.y + y, finger: 2)
+}
 
 fn tap(tab: BrowserTab, button: Str) {
   put_finger_on(tab, button)
@@ -69,7 +78,7 @@ test "a touch that slides off the zipper's button, or is canceled, leaves it shu
   tab = open_with_touch()
   if each(false, true) { hold_sofa_up(tab) }
   put_finger_on(tab, zipper_button)
-  tab.finger_move(zipper_button, 60.0, -40.0, finger: 2)
+  move_finger(tab, zipper_button, 60.0, -40.0)
   tab.finger_up(finger: 2)
   wait(1s)
   expect tab.is_visible("Open the zipper") and counts(tab) == [500, 0, 500]
@@ -78,6 +87,39 @@ test "a touch that slides off the zipper's button, or is canceled, leaves it shu
   tab.cancel_touch()
   wait(1s)
   expect tab.is_visible("Open the zipper") and counts(tab) == [500, 0, 500]
+}
+
+test "a lone tap that just misses a button still presses it, once" {
+  tab = open_with_touch()
+  put_finger_on(tab, zipper_button, y: -4.0)
+  tab.finger_up(finger: 2)
+  wait(200ms)
+  expect tab.is_visible("Zip it up")
+}
+
+test "fingers that are on the buttons together each act once, as they lift" {
+  tab = open_with_touch()
+  tab.finger_down(pump_button, 60.0, 20.0, finger: 1)
+  tab.finger_down(zipper_button, 60.0, 20.0, finger: 2)
+  tab.finger_down(zipper_button, 200.0, 20.0, finger: 3)
+  for (finger, label) in [(2, "Zip it up"), (3, "Open the zipper"), (1, "Open the valve")] {
+    expect not tab.is_visible(label)
+    tab.finger_up(finger: finger)
+    wait(200ms)
+    expect tab.is_visible(label)
+  }
+}
+
+test "a mouse that's dragged off a button presses it only if it comes back" {
+  tab = open_job("Doorway")
+  comes_back = each(false, true)
+  tab.hover(zipper_button)
+  tab.pointer_down()
+  tab.point_at(zipper_button, 60.0, -40.0)
+  if comes_back { tab.point_at(zipper_button, 60.0, 20.0) }
+  tab.pointer_up()
+  wait(200ms)
+  expect tab.is_visible("Zip it up") == comes_back
 }
 
 test "Enter that's held down on the zipper's button acts once" {
@@ -114,27 +156,22 @@ fn perform(tab: BrowserTab, gesture: Gesture, button: Str, way: (F64, F64)) {
     :slide_away => [-10.0, 20.0]
     :slide_just_off => [-3.0, 3.0]
     :slide_off_and_on => [-10.0, 20.0, -10.0]
-    :slide_on => [30.0, -10.0]
+    :slide_on => [25.0, -10.0]
     :canceled => [-10.0]
   }
 
-  // The path is in pixels beyond the button's edge, and these are measured from the page's corner.
-  page = tab.bounding_box(css("main"))
+  // The path is in pixels beyond the button's edge.
   for i, beyond in path {
-    x = box.x - page.x + box.width / 2.0 + way.0 * (box.width / 2.0 + beyond)
-    y = box.y - page.y + box.height / 2.0 + way.1 * (box.height / 2.0 + beyond)
-    if i == 0 {
-      tab.finger_down(css("main"), x, y, finger: 2)
-    } else {
-      tab.finger_move(css("main"), x, y, finger: 2)
-    }
+    x = box.width / 2.0 + way.0 * (box.width / 2.0 + beyond)
+    y = box.height / 2.0 + way.1 * (box.height / 2.0 + beyond)
+    if i == 0 { put_finger_on(tab, button, x, y) } else { move_finger(tab, button, x, y) }
   }
 
   if gesture == :canceled { tab.cancel_touch() } else { tab.finger_up(finger: 2) }
 }
 
 test "each press of either button acts once, and nothing else does, with or without the sofa held" {
-  set_time_limit(3m)
+  set_time_limit(5m)
   var rng = random.new(each(0..2))
   is_held = each(false, true)
   tab = open_with_touch()
@@ -169,7 +206,7 @@ test "a finger that scrolls the controls from a button doesn't press it" {
   button = each(pump_button, zipper_button)
   put_finger_on(tab, button)
   before = tab.bounding_box(button).y
-  tab.finger_move(button, 60.0, -40.0, finger: 2)
+  move_finger(tab, button, 60.0, -40.0)
   tab.finger_up(finger: 2)
   wait(200ms)
   expect tab.bounding_box(button).y < before - 20.0

@@ -1,5 +1,7 @@
 import test_tabs { css, wait }
-import ./helpers { color, counts, hold_along, is_drawn, is_holding, open_job, open_with_touch, point, slide, touch }
+import ./helpers {
+  color, counts, hold_along, is_drawn, is_holding, open_job, open_with_touch, point, slide, touch,
+}
 
 with test_tabs
 
