@@ -100,6 +100,25 @@ test "the sofa carries four things, and one on the floor doesn't count" {
   expect attempt.ends_done()
 }
 
+test "a cover that has lost most of its beads can't finish Cargo" {
+  var attempt = begin(:cargo)
+  attempt.obey(:toggle_zipper)
+  attempt.hold_along([attempt.tip(-1.0, 0.0), at(750.0, 30.0)])
+  attempt.wait(1.0)
+  attempt.obey(:toggle_zipper)
+  attempt.wait(1.0)
+  attempt.obey(:press(at(400.0, 700.0)))
+  attempt.wait(1.5)
+  attempt.obey(:let_go)
+  attempt.wait(1.0)
+  for number, x in [385.0, 465.0, 545.0, 610.0] {
+    attempt.drag([attempt.room.placed()[number].position, at(750.0, 200.0), at(x, 650.0)])
+  }
+
+  expect attempt.room.bag.inside_count() < 250 and attempt.met[..4] == [true, true, true, true]
+  expect not attempt.ends_done()
+}
+
 test "a sofa that's cast in the pit stands on end, until the valve is opened" {
   var attempt = begin(:on_end)
   attempt.drag([attempt.tip(1.0, 0.0), at(740.0, 450.0), at(740.0, 750.0)])
