@@ -13,17 +13,25 @@ pub type Order = press(Vector) | let_go | toggle_pump | toggle_zipper
 
 pub type Attempt {
   pub readonly room: World,
+  job: Job,
   checklist: List<Item>,
   pub readonly met: List<Bool> = [],
   pub readonly ticks: Int = 0,
   pub readonly ticks_held: Int = 0,
 }
   claim @room.bag.starting_count == bead_count
+  claim identical(@checklist, @job.checklist())
+  claim every method { @job == old @job }
+  // No job but Pour is finished with fewer than 450 beads inside.
+  claim every method {
+    old @is_done() or not @is_done() or @job == :pour or @room.bag.inside_count() >= 450
+  }
 
 pub fn Attempt.new(job: Job) -> Attempt {
   claim not result.room.bag.was_ever_opened
+  claim result.job == job and not result.is_done()
 
-  Attempt { room: job.room.move_in(), checklist: job.checklist() }
+  Attempt { room: job.room.move_in(), job, checklist: job.checklist() }
 }
 
 // Once it's done it stays done, and the player can go on playing with the sofa.
