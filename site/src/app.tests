@@ -39,6 +39,16 @@ test "finishing the last job that's left leads to free play" {
   expect tab.texts(css("h2")) == ["Home at last"] and tab.count(css(".job li")) == 0
 }
 
+test "Cargo, On end and Bridge ask for beads, and stay finished if they already were" {
+  tab = open_job("Doorway")
+  tab.store(:local, "progress", `{"finished":["cargo","on_end","bridge"]}`)
+  tab.reload()
+  for (label, own_items) in [("Cargo", 4), ("On end", 3), ("Bridge", 2)] {
+    tab.click(role(:tab, "{label} (done)"))
+    expect tab.texts(css(".job li"))[own_items..] == ["At least 450 beads inside", "Hands off"]
+  }
+}
+
 test "the pump draws out the air, and the valve lets it back" {
   tab = open_tab("/")
   wait(1s)
@@ -104,7 +114,7 @@ test "a heavy thing is drawn where it's dropped, and is ticked off" {
   drag(tab, [(250.0, 264.0), (750.0, 200.0)])
   wait(1s)
   expect not is_drawn(tab, 232.0, 258.0)
-  expect met_items(tab) == ["Bowling ball", "Hands off"]
+  expect met_items(tab) == ["Bowling ball", "At least 450 beads inside", "Hands off"]
 }
 
 fn is_dark(rgb: (Int, Int, Int)) -> Bool { rgb.0 < 120 and rgb.1 < 120 and rgb.2 < 120 }

@@ -5,8 +5,9 @@ fn Attempt.wait(edit self, seconds: F64) {
   for _ in 0..(seconds * F64(ticks_a_second)).to_int_clamped() { @tick() }
 }
 
-fn begin(job: Job) -> Attempt {
+fn begin(job: Job, inside: Int = 500) -> Attempt {
   var attempt = Attempt(job)
+  if inside < 500 { world.spill_all_but(edit attempt.room, inside) }
   attempt.wait(1.5)
   attempt
 }
@@ -95,7 +96,7 @@ test "the sofa carries four things, and one on the floor doesn't count" {
     attempt.drag([attempt.room.placed()[number].position, at(1000.0, 200.0), at(x, 400.0)])
   }
 
-  expect attempt.met == [true, true, true, false, true]
+  expect attempt.met == [true, true, true, false, true, true]
   attempt.drag([attempt.room.placed()[3].position, at(1000.0, 400.0), at(710.0, 520.0)])
   expect attempt.ends_done()
 }
@@ -119,12 +120,16 @@ test "a cover that has lost most of its beads can't finish Cargo" {
   expect not attempt.ends_done()
 }
 
+fn Attempt.stand_on_end(edit self) {
+  @drag([@tip(1.0, 0.0), at(740.0, 450.0), at(740.0, 750.0)])
+  @drag([@tip(-1.0, -1.0), at(720.0, 150.0), at(740.0, 350.0)])
+  @pump()
+  @drag([@tip(0.0, -1.0), at(740.0, 50.0), at(1150.0, 50.0), at(1150.0, 170.0)])
+}
+
 test "a sofa that's cast in the pit stands on end, until the valve is opened" {
   var attempt = begin(:on_end)
-  attempt.drag([attempt.tip(1.0, 0.0), at(740.0, 450.0), at(740.0, 750.0)])
-  attempt.drag([attempt.tip(-1.0, -1.0), at(720.0, 150.0), at(740.0, 350.0)])
-  attempt.pump()
-  attempt.drag([attempt.tip(0.0, -1.0), at(740.0, 50.0), at(1150.0, 50.0), at(1150.0, 170.0)])
+  attempt.stand_on_end()
   expect attempt.ends_done()
 
   attempt.wait(5.0)
@@ -149,17 +154,54 @@ test "a flat sofa blocks the mouse's door" {
   expect not attempt.ends_done() and attempt.met == [true, false, true, true]
 }
 
+fn Attempt.build_bridge(edit self) {
+  @drag([at(320.0, 250.0), at(320.0, 440.0)])
+  @pump()
+  @drag([at(320.0, 470.0), at(400.0, 420.0), at(800.0, 420.0), at(800.0, 470.0)])
+  @drag([at(1360.0, 204.0), at(800.0, 200.0), at(800.0, 350.0)])
+}
+
 test "a stiff sofa bridges the stairwell with the cat, and a soft one falls in" {
   var attempt = begin(:bridge)
-  attempt.drag([at(320.0, 250.0), at(320.0, 440.0)])
-  attempt.pump()
-  attempt.drag([at(320.0, 470.0), at(400.0, 420.0), at(800.0, 420.0), at(800.0, 470.0)])
-  attempt.drag([at(1360.0, 204.0), at(800.0, 200.0), at(800.0, 350.0)])
+  attempt.build_bridge()
   expect attempt.ends_done()
 
   attempt.obey(:toggle_pump)
   attempt.wait(3.0)
   expect attempt.tip(0.0, 1.0).y > 740.0
+}
+
+fn Attempt.load_up(edit self) {
+  for number, x in [640.0, 760.0, 860.0] {
+    @drag([@room.placed()[number].position, at(1000.0, 200.0), at(x, 400.0)])
+  }
+
+  @drag([@room.placed()[3].position, at(1000.0, 200.0), at(710.0, 520.0)])
+}
+
+test "Cargo, On end and Bridge are done with 450 beads inside, and never with 449" {
+  set_time_limit(3m)
+  job = each(Job.cargo, Job.on_end, Job.bridge)
+  inside = each(449, 450)
+  var attempt = begin(job, inside)
+  match job {
+    :cargo => attempt.load_up()
+    :on_end => attempt.stand_on_end()
+    else => attempt.build_bridge()
+  }
+
+  // A fist in the air starts the second and a half afresh.
+  attempt.obey(:press(at(500.0, 60.0)))
+  attempt.wait(1.0)
+  attempt.obey(:let_go)
+  for _ in 0..89 { attempt.tick() }
+  expect not attempt.is_done()
+  attempt.tick()
+  expect attempt.is_done() == (inside == 450) and attempt.ends_done() == (inside == 450)
+
+  words = job.checklist().map(it => it.words)
+  expect words[words.size - 2..] == ["At least 450 beads inside", "Hands off"]
+  expect attempt.met == words.map(it => inside == 450 or it != "At least 450 beads inside")
 }
 
 // Pours until this many beads are out, and then closes the zipper.

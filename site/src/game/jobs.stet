@@ -56,18 +56,21 @@ pub fn Job.checklist(self) -> List<Item> {
       riding("Pumpkin", :pumpkin),
       riding("Kettlebell", :kettlebell),
       riding("Cat", :cat),
+      stuffed,
       let_go,
     ]
     :on_end => [
       locked,
       item("All of the sofa on the rug", :is_within(landing_mat)),
       item("Taller than the line", :reaches_above(height_mark)),
+      stuffed,
       let_go,
     ]
     :arch => [locked, item("Arched over the mouse's door", :spans(mouse_door)), stuffed, let_go]
     :bridge => [
       locked,
       item("The cat on it, over the stairwell", :carries(:cat, over_stairwell)),
+      stuffed,
       let_go,
     ]
     :pour => [

@@ -27,6 +27,24 @@ fn part_filled(size: Int, kept: Int, loose: [Body] = []) -> World {
   World { bag, zip, walls: [floor], contents: [], bodies: knots + beads[..kept] + loose }
 }
 
+// Takes beads out of a new bag through its mouth, and stacks them at the right of a game's room.
+pub fn spill_all_but(edit world: World, kept: Int) {
+  knots = copy world.bag.cover
+  middle = (knots[0] + knots[knots.size / 2]) / 2.0
+  way_out = knots[(world.zip.first_knot + world.zip.last_knot) / 2] - middle
+  world.bag.set_zipped(false)
+  for i in 0..world.bag.beads.size - kept {
+    stacked = at(1460.0 - 14.0 * F64(i / 12), 495.0 - 14.0 * F64(i % 12))
+    for place in [middle, middle + way_out * 1.5, stacked] {
+      world.bodies[world.first_bead() + kept + i].position = place
+      expect world.bag.move_to(knots, positions(world.bodies[world.first_bead()..world.after_beads()]))
+    }
+  }
+
+  world.bag.set_zipped(true)
+  expect world.bag.inside_count() == kept
+}
+
 type BeadCount = Int where 1 <= it <= 900
 
 test "a bag of any size can be sewn" (count: BeadCount) {
