@@ -1,6 +1,8 @@
 import random
-import test_tabs { BrowserTab, css, wait }
-import ./helpers { counts, is_drawn, is_holding, open_job, open_with_touch, slide, touch }
+import test_tabs { BrowserTab, becomes_true, css, wait }
+import ./helpers {
+  counts, hold_along, is_drawn, is_holding, open_job, open_with_touch, slide, touch,
+}
 
 with test_tabs
 
@@ -211,4 +213,22 @@ test "a finger that scrolls the controls from a button doesn't press it" {
   wait(200ms)
   expect tab.bounding_box(button).y < before - 20.0
   expect tab.is_visible("Open the zipper") and tab.is_visible("Soft")
+}
+
+test "a nearly empty cover is pumped flat, and not locked rigid" {
+  set_time_limit(2m)
+  tab = open_job("Cargo")
+  tab.press("z")
+  hold_along(tab, [(520.0, 740.0), (500.0, -40.0)])
+  expect becomes_true(10s, () => counts(tab)[0] < 50)
+  tab.press("z")
+  tab.pointer_up()
+  wait(1s)
+
+  tab.click("Pump out the air")
+  wait(1s)
+  expect tab.texts(css(".pump strong")) == ["Tightening"]
+  wait(1.2s)
+  expect tab.texts(css(".pump strong")) == ["Pumped flat"] and counts(tab)[0] < 50
+  expect tab.texts(css(".pump small")) == ["Vacuum 100%"] and tab.is_visible("Open the valve")
 }
