@@ -7,11 +7,17 @@ live air = play.gauges.air
 live is_zipped = play.gauges.is_zipped
 live vacuum_percent = (@air.vacuum * 100.0).round().to_int_clamped(0, 100)
 
-table feel_of(is_pumping: Bool, percent: Int) -> Str {
-  true  | 100 => "Locked rigid"
-  true  | _   => "Tightening"
-  false | 0   => "Soft"
-  false | _   => "Sighing"
+table feel_of(is_pumping: Bool, percent: Int, inside: Int) -> Str {
+  true  | 100 | _ => "Locked rigid"
+  true  | _   | _ => "Tightening"
+  false | 0   | _ => "Soft"
+  false | _   | _ => "Sighing"
+}
+
+pub proof fn is_locked_only_with_beads(is_pumping: Bool, percent: Int, inside: Int) {
+  spec feel = feel_of(is_pumping, percent, inside)
+  claim (feel == "Locked rigid") == (is_pumping and percent == 100 and inside >= 50)
+  claim (feel == "Pumped flat") == (is_pumping and percent == 100 and inside < 50)
 }
 
 pub fn toggle_pump() { play.give(:toggle_pump) }
@@ -21,7 +27,9 @@ pub view Pump() {
     <div class="readout">
       <Dial percent={@vacuum_percent}/>
       <p>
-        <strong role="status">{feel_of(@air.is_pumping, @vacuum_percent)}</strong>
+        <strong role="status">
+          {feel_of(@air.is_pumping, @vacuum_percent, play.gauges.inside)}
+        </strong>
         <small>"Vacuum " <span class="reading">"{@vacuum_percent}%"</span></small>
       </p>
     </div>

@@ -17,6 +17,11 @@ pub type Check =
   | is_let_go
 
 pub fn Check.is_met(self, room: World) -> Bool {
+  // A cover with under 50 beads in it is never locked, and any other is at a full vacuum.
+  claim if self is :is_locked {
+    result == (room.bag.inside_count() >= 50 and room.air.vacuum == 1.0)
+  }
+
   match self {
     :is_within(place) => room.bag.cover.all(knot => place.has(knot))
     :reaches_above(y) => room.bag.beads.any(bead => bead.is_inside and bead.position.y < y)

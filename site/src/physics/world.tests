@@ -37,7 +37,10 @@ pub fn spill_all_but(edit world: World, kept: Int) {
     stacked = at(1460.0 - 14.0 * F64(i / 12), 495.0 - 14.0 * F64(i % 12))
     for place in [middle, middle + way_out * 1.5, stacked] {
       world.bodies[world.first_bead() + kept + i].position = place
-      expect world.bag.move_to(knots, positions(world.bodies[world.first_bead()..world.after_beads()]))
+      expect world.bag.move_to(
+        knots,
+        positions(world.bodies[world.first_bead()..world.after_beads()]),
+      )
     }
   }
 
