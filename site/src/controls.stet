@@ -1,5 +1,6 @@
 // The controls beside the picture.
 import icons { Icon }
+import ./game/checks { fewest_beads_to_lock }
 import ./play
 import ./tap_button { TapButton }
 
@@ -8,10 +9,11 @@ live is_zipped = play.gauges.is_zipped
 live vacuum_percent = (@air.vacuum * 100.0).round().to_int_clamped(0, 100)
 
 table feel_of(is_pumping: Bool, percent: Int, inside: Int) -> Str {
-  true  | 100 | _ => "Locked rigid"
-  true  | _   | _ => "Tightening"
-  false | 0   | _ => "Soft"
-  false | _   | _ => "Sighing"
+  true  | 100 | fewest_beads_to_lock.. => "Locked rigid"
+  true  | 100 | _                      => "Pumped flat"
+  true  | _   | _                      => "Tightening"
+  false | 0   | _                      => "Soft"
+  false | _   | _                      => "Sighing"
 }
 
 pub proof fn is_locked_only_with_beads(is_pumping: Bool, percent: Int, inside: Int) {

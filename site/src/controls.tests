@@ -232,3 +232,8 @@ test "a nearly empty cover is pumped flat, and not locked rigid" {
   expect tab.texts(css(".pump strong")) == ["Pumped flat"] and counts(tab)[0] < 50
   expect tab.texts(css(".pump small")) == ["Vacuum 100%"] and tab.is_visible("Open the valve")
 }
+
+expect [0, 49, 50].map(it => feel_of(true, 100, it))
+  == ["Pumped flat", "Pumped flat", "Locked rigid"]
+
+expect [0, 49, 50].all(it => feel_of(true, 99, it) == "Tightening")

@@ -5,6 +5,9 @@ import ../physics/things { Thing }
 import ../physics/world { World }
 import ../rules/vector { Vector }
 
+// A full vacuum only flattens a cover that has fewer beads than this inside it.
+pub const fewest_beads_to_lock = 50
+
 pub type Check =
   | is_within(Area)
   | reaches_above(y: F64)
@@ -29,7 +32,7 @@ pub fn Check.is_met(self, room: World) -> Bool {
     :carries(thing, place) => carries(room, thing, place)
     :holds_at_least(beads) => room.bag.inside_count() >= beads
     :has_spilled_into(place, least, most) => least <= spilled_into(room, place) <= most
-    :is_locked => room.air.vacuum == 1.0
+    :is_locked => room.air.vacuum == 1.0 and room.bag.inside_count() >= fewest_beads_to_lock
     :is_zipped => room.bag.is_zipped
     :is_let_go => room.palm() is none
   }

@@ -34,6 +34,15 @@ test "a sofa is locked only at a full vacuum" {
   expect Check.is_locked.is_met(room)
 }
 
+test "a full vacuum locks a cover with 50 beads inside, and not one with 49 or none" {
+  inside = each(0, 49, 50)
+  var room = front_room.move_in()
+  world.spill_all_but(edit room, inside)
+  room.set_pumping(true)
+  run(edit room, 125)
+  expect room.air.vacuum == 1.0 and Check.is_locked.is_met(room) == (inside == 50)
+}
+
 test "spilled beads count against the sofa, and for the place where they lie" {
   var room = settled()
   expect Check.holds_at_least(500).is_met(room) and spilled_into(room, whole_room) == 0
