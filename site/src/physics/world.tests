@@ -85,6 +85,20 @@ test "the world carries on after a refused tick" {
   expect world.refusals == 1 and world.bag.inside_count() == 500
 }
 
+test "a sofa in the air falls on at once after a refused tick" {
+  var world = World([floor], at(600.0, -400.0), 500)
+  world.run(each(0.0, 0.3))
+  world.bodies[each(0, 100, world.first_bead())].velocity.x = F64.nan()
+  world.tick()
+  before = positions(world.bodies)
+  world.tick()
+  expect before.size.all_below(i => world.bodies[i].position != before[i])
+
+  for _ in 1..20 { world.tick() }
+  expect before.size.all_below(i => world.bodies[i].position.y > before[i].y)
+  expect world.refusals == 1
+}
+
 // Presses at one point, and moves steadily to another without letting go.
 fn World.drag(edit self, from: Vector, to: Vector, seconds: F64) {
   ticks = (seconds * F64(ticks_a_second)).to_int_clamped()
