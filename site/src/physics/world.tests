@@ -560,6 +560,45 @@ test "play goes on while the cause of a refusal lasts, and is as good as new onc
   expect world.tip(at(1.0, 0.0)).x < 550.0 and world.refusals == settled
 }
 
+// Where everything would go by the laws of force alone. Each body is made afresh from how it lies
+// and moves, so nothing else that an earlier tick did to it can count.
+fn World.left_to_itself(self) -> World {
+  var free = copy self
+  free.bodies = @bodies.map(it => {
+    Body { kind, position, radius, mass, velocity, angle, spin, .. } = it
+    Body { kind, position, radius, mass, velocity, angle, spin }
+  })
+
+  free.air.pass(tick_time)
+  free.find_contacts()
+  for _ in 0..steps_a_tick { free.step() }
+  free
+}
+
+fn World.tick_beside_free_physics(edit self) {
+  var free = @left_to_itself()
+  knots = positions(free.bodies[..@first_bead()])
+  is_lawful = free.bag.move_to(knots, positions(free.bodies[@first_bead()..@after_beads()]))
+  @tick()
+  expect @refusals == free.refusals + if is_lawful { 0 } else { 1 }
+  expect not is_lawful or @bag == free.bag
+}
+
+test "whatever has been refused before, a tick that's lawful by itself is left alone" {
+  set_time_limit(5m)
+  strain = each(Strain.all)
+  var world = settled_world(), rng = random.new(Int(strain))
+  for _ in 0..3 {
+    world.begin_strain(strain)
+    for _ in 0..60 + rng.below(60) { world.tick_beside_free_physics() }
+    world.let_go()
+    world.darn()
+    for _ in 0..rng.below(30) { world.tick_beside_free_physics() }
+  }
+
+  expect world.refusals > 0 and world.bag.inside_count() == 500
+}
+
 test "the zipper still shuts, and most ticks still count, when the whole cover keeps failing" {
   var world = settled_world()
   world.set_zipped(false)
