@@ -21,7 +21,6 @@ pub data Body {
   spin: F64 = 0.0,
   force: Vector = Vector {},
   torque: F64 = 0.0,
-  is_snagged: Bool = false,
 }
 
 pub fn Body.gap_to(self, point: Vector) -> F64 { @position.distance_to(point) - @radius }
@@ -36,9 +35,9 @@ pub spec fn are_only_pushed(before: [Body], after: [Body]) -> Bool {
 // Spends the force and the torque that have been gathered since the last step.
 pub fn Body.step(edit self) {
   claim @force == Vector {} and @torque == 0.0
-  claim identical(@radius, old @radius) and @is_snagged == old @is_snagged
+  claim identical(@radius, old @radius)
 
-  if not @is_snagged { @move() }
+  @move()
   @force = Vector {}
   @torque = 0.0
 }

@@ -33,8 +33,13 @@ pub fn Neighbors.is_stale(self, bodies: [Body]) -> Bool {
 // Finds the contacts afresh, and lets those that were already known keep their grip. `reach` is
 // given a body and an earlier one, and says how near they have to be to touch. It can let them
 // sink into each other, but can't make them touch across a gap.
-pub fn Neighbors.refresh(edit self, bodies: [Body], walls: [Wall], reach: fn(Int, Int) -> F64) {
-  claim every it in @contacts { it.needs_touch(bodies, walls) }
+pub fn Neighbors.refreshed(
+  self,
+  bodies: [Body],
+  walls: [Wall],
+  reach: fn(Int, Int) -> F64,
+) -> Neighbors {
+  claim every it in result.contacts { it.needs_touch(bodies, walls) }
 
   var fresh = Neighbors { found_at: bodies.map(body => body.position) }
   var grid = Grid.new(bodies.size)
@@ -54,7 +59,7 @@ pub fn Neighbors.refresh(edit self, bodies: [Body], walls: [Wall], reach: fn(Int
 
   fresh.starts.push(fresh.contacts.size)
   for edit contact in fresh.contacts { @restore_grip(edit contact) }
-  self = fresh
+  fresh
 }
 
 fn Neighbors.consider(

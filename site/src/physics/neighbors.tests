@@ -4,7 +4,7 @@ import ../rules/vector { at }
 import ./shapes { area }
 
 fn refresh_discs(edit neighbors: Neighbors, bodies: [Body], walls: [Wall]) {
-  neighbors.refresh(bodies, walls, (a, b) => bodies[a].radius + bodies[b].radius)
+  neighbors = neighbors.refreshed(bodies, walls, (a, b) => bodies[a].radius + bodies[b].radius)
 }
 
 // The beads are scattered over a corner of the grid and beyond it, with a large ball among them.

@@ -1,34 +1,42 @@
-// What lets play go on after the bag refuses a tick. Whatever caused that would usually cause it
-// again, so the knots and beads around the trouble are snagged, and stay still for a moment while
-// the rest move. Each further refusal snags twice as far. At worst that's the whole bag, and the
-// bag never refuses to stay where it is.
+// What lets play go on when the bag refuses a tick. The tick is tried again with the knots and
+// beads at the trouble snagged, so that they stay still while the rest move. A room keeps no Snags,
+// so they can't outlast the tick that made them.
 import ../rules/vector { Vector }
 import ./body { Body }
 
-const first_reach = 24.0
+// The first refusal snags only what's at fault, which lets the cloth close over a wedged bead. The
+// next reaches this far, and each one after that reaches twice as far.
+const shortest_reach = 24.0
 
-// This is longer than the zipper takes to close, or a run of refusals could keep setting it back.
-const ticks_to_free = 40
+// Beyond this the whole bag is snagged, and the bag never refuses to stay where it is.
+const longest_reach = 800.0
 
-pub type Snags { reach: F64 = first_reach, ticks_left: Int = 0 }
+// `places` says where each snagged body is held, by its number.
+pub type Snags { places: Map<Int, Vector> = Map(), reach: F64 = 0.0 }
 
-pub fn Snags.new() -> Snags { Snags {} }
+pub fn Snags.new() -> Snags {
+  claim result.places.is_empty()
 
-pub fn Snags.catch_near(edit self, edit bodies: [Body], spots: [Vector]) {
-  for edit body in bodies {
-    if spots.any(spot => spot.distance_to(body.position) <= @reach) { body.is_snagged = true }
-  }
-
-  @reach *= 2.0
-  @ticks_left = ticks_to_free
+  Snags {}
 }
 
-// Counts a tick that the bag accepted.
-pub fn Snags.work_loose(edit self, edit bodies: [Body]) {
-  if @ticks_left > 1 {
-    @ticks_left -= 1
-  } else {
-    for edit body in bodies { body.is_snagged = false }
-    self = Snags {}
+// `places` has the knots and then the beads, where the bag last accepted them.
+pub fn Snags.catch_near(edit self, places: [Vector], spots: [Vector]) {
+  for body, place in places {
+    if @reach > longest_reach or spots.any(spot => spot.distance_to(place) <= @reach) {
+      @places[body] = place
+    }
+  }
+
+  @reach = max(shortest_reach, 2.0 * @reach)
+}
+
+pub fn Snags.hold(self, edit bodies: [Body]) {
+  // Only what has been snagged is held.
+  claim every i, it in old bodies { @places.has(i) or identical(bodies[i], it) }
+  claim every i, it in old bodies { identical(bodies[i].radius, it.radius) }
+
+  for body, position in @places {
+    bodies[body] = Body { ..bodies[body], position, velocity: Vector {}, spin: 0.0 }
   }
 }

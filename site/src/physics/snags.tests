@@ -1,27 +1,26 @@
 import ../rules/vector { at }
 
-fn beads_at(places: [F64]) -> List<Body> {
-  places.map(x => Body { kind: :bead, position: at(x, 0.0), radius: 5.0 })
+const row = [at(0.0, 0.0), at(20.0, 0.0), at(40.0, 0.0), at(1700.0, 0.0)]
+
+// Which beads of the row are put back at rest, after all of them have flown off.
+fn held_by(snags: Snags) -> List<Bool> {
+  still = row.map(position => Body { kind: :bead, position, radius: 5.0 })
+  var bodies =
+    still.map(it => Body { ..it, position: at(9.0, 9.0), velocity: at(1.0, 0.0), spin: 1.0 })
+  snags.hold(edit bodies)
+  List.filled_by(row.size, i => bodies[i] == still[i])
 }
 
-test "trouble that goes on snags more and more, and within eight refusals a whole room" {
-  var snags = Snags(), bodies = beads_at([0.0, 20.0, 40.0, 1700.0])
-  snags.catch_near(edit bodies, [at(0.0, 0.0)])
-  expect bodies.map(it => it.is_snagged) == [true, true, false, false]
-  snags.catch_near(edit bodies, [at(0.0, 0.0)])
-  expect bodies.map(it => it.is_snagged) == [true, true, true, false]
-  for _ in 2..8 { snags.catch_near(edit bodies, [at(0.0, 0.0)]) }
-  expect bodies.all(it => it.is_snagged)
-}
-
-test "a snag holds for two thirds of a second, and then is forgotten" {
-  var snags = Snags(), bodies = beads_at([0.0])
-  snags.catch_near(edit bodies, [at(0.0, 0.0)])
-  for _ in 0..40 {
-    bodies[0].force = at(1e6, 0.0)
-    bodies[0].step()
-    snags.work_loose(edit bodies)
+test "trouble that goes on snags more and more" {
+  var snags = Snags()
+  for count in 0..=3 {
+    expect held_by(snags) == List.filled_by(row.size, i => i < count)
+    snags.catch_near(row, [row[0]])
   }
+}
 
-  expect bodies == beads_at([0.0]) and snags == Snags()
+test "eight refusals snag everything, even if the trouble can't be found" {
+  var snags = Snags()
+  for _ in 0..8 { snags.catch_near(row, []) }
+  expect held_by(snags) == [true, true, true, true]
 }

@@ -33,8 +33,7 @@ pub type World {
   closed_hand: Hand? = none,
   pointer: Vector = Vector {},
   neighbors: Neighbors = Neighbors(),
-  snags: Snags = Snags(),
-  // How many ticks the bag has refused, because they would have broken a rule.
+  // How many ticks the bag has refused at their first try, because they would have broken a rule.
   pub readonly refusals: Int = 0,
 }
   // The bag is sealed just when its zipper is drawn shut, and its mouth is where the zipper is.
@@ -67,6 +66,8 @@ fn positions(bodies: [Body]) -> List<Vector> { bodies.map(it => it.position) }
 
 fn World.first_bead(self) -> Int { @bag.cover.size }
 fn World.after_beads(self) -> Int { @bag.cover.size + @bag.beads.size }
+fn World.knot_places(self) -> List<Vector> { positions(@bodies[..@first_bead()]) }
+fn World.bead_places(self) -> List<Vector> { positions(@bodies[@first_bead()..@after_beads()]) }
 
 // Closes the hand at this point, or draws it there if it's already closed.
 pub fn World.press(edit self, pointer: Vector) {
@@ -145,34 +146,77 @@ pub fn World.tick(edit self) {
   }
 
   // At other times a bead gets in or out only through its mouth.
-  claim every i, bead in old @bag.beads {
-    @bag.beads[i].is_inside == bead.is_inside
-      or @bag.mouth.is_passed(old @bag.cover, bead.position, @bag.cover, @bag.beads[i].position)
+  claim passes_only_by_mouth(old @bag, @bag)
+
+  // A tick that's lawful by itself is left alone, whatever was refused before it.
+  spec free = (old self).tried_freely()
+  claim @refusals == old @refusals + if free is none { 1 } else { 0 }
+  claim if free is some(it) { identical(@bodies, it.bodies) }
+  claim if free is some(it) {
+    identical((@bag.cover, @bag.beads), (it.bag.cover, it.bag.beads))
   }
 
-  // Nothing is held still by a snag unless a tick has been refused.
-  claim @refusals == old @refusals + 1
-    or every i, it in old @bodies { it.is_snagged or not @bodies[i].is_snagged }
+  // No refusal holds up the zipper.
+  claim if old @zip.is_closing {
+    identical(@zip.closure, min(old @zip.closure + tick_time / 0.6, 1.0))
+  }
 
-  bodies_before = copy @bodies
   @air.pass(tick_time)
-  @find_contacts()
-  for _ in 0..steps_a_tick { @step() }
-
-  (first_bead, after_beads) = (@first_bead(), @after_beads())
-  knots = positions(@bodies[..first_bead])
-  beads = positions(@bodies[first_bead..after_beads])
-  if @bag.move_to(knots, beads) {
-    @zip.pass(tick_time)
-    @bag.set_zipped(@zip.is_shut())
-    @snags.work_loose(edit @bodies)
-  } else {
-    // Everything stops dead where it was, as it would against a cover that can't give any more.
-    @bodies = bodies_before.map(it => Body { ..it, velocity: Vector {}, spin: 0.0 })
-    @snags.catch_near(edit @bodies[..after_beads], @bag.trouble_spots(knots, beads))
-    @zip.back_off()
+  bodies_before = copy @bodies
+  neighbors_before = replace(edit @neighbors, Neighbors())
+  if not @try_steps(neighbors_before, Snags()) {
     @refusals += 1
+    @try_with_snags(bodies_before, neighbors_before)
   }
+
+  @zip.pass(tick_time)
+  @bag.set_zipped(@zip.is_shut())
+}
+
+spec fn passes_only_by_mouth(before: Bag, after: Bag) -> Bool {
+  every i, bead in before.beads {
+    after.beads[i].is_inside == bead.is_inside
+      or after.mouth.is_passed(before.cover, bead.position, after.cover, after.beads[i].position)
+  }
+}
+
+// The room after a tick in which nothing is held, or none if that would break a rule.
+fn World.tried_freely(self) -> World? {
+  var next = copy self
+  next.air.pass(tick_time)
+  next.neighbors = Neighbors()
+  if next.try_steps(@neighbors, Snags()) { next } else { none }
+}
+
+// Starts a refused tick again, and holds more of the bag still each time, until it's accepted.
+fn World.try_with_snags(edit self, bodies_before: [Body], neighbors_before: Neighbors) {
+  claim identical(@zip, old @zip) and @refusals == old @refusals
+  claim passes_only_by_mouth(old @bag, @bag)
+
+  places = @bag.cover + @bag.beads.map(it => it.position)
+  var snags = Snags()
+  loop {
+    invariant identical(@bag, old @bag)
+
+    snags.catch_near(places, @bag.trouble_spots(@knot_places(), @bead_places()))
+    @bodies = bodies_before
+    if @try_steps(neighbors_before, snags) { return }
+  }
+}
+
+// Takes a tick's steps, and returns whether the bag accepts where they end.
+fn World.try_steps(edit self, neighbors_before: Neighbors, snags: Snags) -> Bool {
+  claim if result { passes_only_by_mouth(old @bag, @bag) } else { identical(@bag, old @bag) }
+  claim identical(@zip, old @zip) and @refusals == old @refusals
+
+  snags.hold(edit @bodies)
+  @neighbors = @neighbors_after(neighbors_before)
+  for _ in 0..steps_a_tick {
+    @step()
+    snags.hold(edit @bodies)
+  }
+
+  @bag.move_to(@knot_places(), @bead_places())
 }
 
 fn World.step(edit self) {
@@ -180,7 +224,6 @@ fn World.step(edit self) {
 
   claim @contacts_need_touch()
   claim @bodies.size == (old @bodies).size
-  claim every i, it in old @bodies { @bodies[i].is_snagged == it.is_snagged }
   claim identical(@bag, old @bag) and identical(@zip, old @zip)
 
   // A bead that nothing has a hold on moves just as it would if it were alone.
@@ -227,8 +270,14 @@ spec fn World.contacts_need_touch(self) -> Bool {
 fn World.find_contacts(edit self) {
   claim @contacts_need_touch()
 
+  @neighbors = @neighbors_after(@neighbors)
+}
+
+fn World.neighbors_after(self, known: Neighbors) -> Neighbors {
+  claim every it in result.contacts { it.needs_touch(@bodies, @walls) }
+
   knot_count = @first_bead()
-  @neighbors.refresh(@bodies, @walls, (later, earlier) => {
+  known.refreshed(@bodies, @walls, (later, earlier) => {
     reach = @bodies[later].radius + @bodies[earlier].radius
     if later < knot_count { return cover.knot_reach(later, earlier, knot_count, reach) }
     if @bodies[later].kind == :bead { reach * @zip.solidity(earlier) } else { reach }

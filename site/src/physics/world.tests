@@ -68,13 +68,15 @@ test "a new bag drops to the floor, slumps and lies still" {
   expect world.refusals == 0 and world.bag.inside_count() == 500
 }
 
-test "a tick that would let a bead through the cover is undone" {
+test "a bead that would go through the cover stays where it was, and the rest move on" {
   var world = settled_world()
   before = world.bag
   stray = world.first_bead()
   world.bodies[stray].position.y -= 400.0
   world.tick()
-  expect world.refusals == 1 and world.bag == before
+  expect world.refusals == 1 and world.bag.beads[0] == before.beads[0]
+  expect 500.all_below(i => i == 0 or world.bag.beads[i] != before.beads[i])
+    and world.bag.inside_count() == 500
 }
 
 test "the world carries on after a refused tick" {
@@ -314,17 +316,15 @@ test "the pump can't reach the beads except by moving the cover" {
   before = soft.bag
   soft.knead_in_held_cover()
   pumped.knead_in_held_cover()
-  expect deformation(before, soft.bag) > 10.0 and soft.refusals == 0
+  expect deformation(before, soft.bag) > 10.0
   expect pumped.bodies == soft.bodies
 }
 
 fn World.knead_in_held_cover(edit self) {
-  count = @first_bead()
+  var snags = Snags()
+  snags.catch_near(@bag.cover, @bag.cover)
   @press(at(700.0, 560.0))
-  for _ in 0..30 {
-    for edit knot in @bodies[..count] { knot.is_snagged = true }
-    @tick()
-  }
+  for _ in 0..30 { expect @try_steps(copy @neighbors, snags) }
 }
 
 test "the forces within a tumbling bag can't push it along or turn it" {
@@ -544,11 +544,13 @@ test "play goes on while the cause of a refusal lasts, and is as good as new onc
   world.run(3.0)
   expect world.refusals > 0
 
-  // The strain goes on causing refusals, but few, and a ball that's dropped meanwhile lands.
+  // The strain goes on causing refusals, and a ball that's dropped meanwhile loses no time.
   refusals = world.refusals
   world.bodies[world.after_beads()].position.y -= 200.0
-  world.run(3.0)
-  expect refusals < world.refusals <= refusals + 18
+  world.run(0.7)
+  expect world.placed()[0].position.y > 555.0
+  world.run(2.3)
+  expect refusals < world.refusals
   expect world.placed()[0].position.y > 560.0 and world.bag.inside_count() == 500
 
   world.let_go()
@@ -599,15 +601,61 @@ test "whatever has been refused before, a tick that's lawful by itself is left a
   expect world.refusals > 0 and world.bag.inside_count() == 500
 }
 
-test "the zipper still shuts, and most ticks still count, when the whole cover keeps failing" {
+test "the zipper still shuts on time when the whole cover keeps failing" {
   var world = settled_world()
   world.set_zipped(false)
   world.set_zipped(true)
   world.begin_strain(:wild_hand)
   count = world.first_bead()
   for edit knot in world.bodies[..count] { knot.kind = :ghost }
+  world.run(0.65)
+  expect world.bag.is_zipped and world.refusals > 30
+}
+
+test "a spilled bead that's elsewhere falls freely and lands, while the bag is refused" {
+  set_time_limit(2m)
+  var world = World([floor], at(600.0, 450.0), 500)
+  spill_all_but(edit world, 499)
+  world.run(2.0)
+  world.begin_strain(each(Strain.all))
   world.run(3.0)
-  expect world.bag.is_zipped and 0 < world.refusals <= 36
+
+  (refusals, spilled) = (world.refusals, world.after_beads() - 1)
+  world.bodies[spilled].position.y -= 200.0
+  var alone = copy world.bodies[spilled]
+  for _ in 0..30 * steps_a_tick { alone.step() }
+  world.run(0.5)
+  expect world.bag.beads[499].position == alone.position and world.refusals > refusals
+  world.run(2.5)
+  expect world.bag.beads[499].position.y > 590.0 and world.bag.inside_count() == 499
+}
+
+// Each of these leaves a bead wedged in the cloth, which snagging the cloth with it would keep
+// there.
+test "a bag that's played with roughly while it has a hole works free once it's mended" {
+  set_time_limit(2m)
+  var world = cramped_room(), rng = random.new(each(3, 59))
+  world.run(1.0)
+  count = world.first_bead()
+  worn = rng.below(count)
+  for offset in -6..=6 { world.bodies[(worn + offset).floor_mod(count)].kind = :ghost }
+  for _ in 0..14 {
+    world.do_something_rough(edit rng, true)
+    world.run(rng.float() * 0.8)
+  }
+
+  world.set_zipped(false)
+  world.run(0.5)
+  world.set_zipped(true)
+  world.run(0.7)
+  expect world.bag.is_zipped and world.refusals > 0
+
+  world.let_go()
+  world.darn()
+  world.run(0.5)
+  settled = world.refusals
+  world.run(1.0)
+  expect world.refusals == settled
 }
 
 test "a zipper that's closed on a heap of beads still shuts" {

@@ -28,11 +28,6 @@ pub fn Zipper.pass(edit self, seconds: F64) {
   if @is_closing { @closure = min(@closure + seconds / seconds_to_close, 1.0) }
 }
 
-// A zipper that has caught on a bead backs off, and then tries again.
-pub fn Zipper.back_off(edit self) {
-  if not @is_shut() { @closure /= 2.0 }
-}
-
 // How much of its usual thickness a knot has, as far as a bead can tell.
 pub fn Zipper.solidity(self, knot: Int) -> F64 {
   if @first_knot <= knot <= @last_knot { @closure } else { 1.0 }
