@@ -1,3 +1,4 @@
+import math { tau }
 import test_tabs { BrowserTab, css, open_tab, role, wait }
 import ./helpers { backdrop, color, counts, drag, hold_along, is_drawn, met_items, open_job, point }
 
@@ -115,6 +116,18 @@ test "a heavy thing is drawn where it's dropped, and is ticked off" {
   wait(1s)
   expect not is_drawn(tab, 232.0, 258.0)
   expect met_items(tab) == ["Bowling ball", "At least 450 beads inside", "Hands off"]
+}
+
+// In Cargo it rests at (1245, 268), and its radius is 32.
+test "the kettlebell fills its circle, and its handle doesn't stick out" {
+  tab = open_job("Cargo")
+  for step in 0..24 {
+    (across, down) = ((F64(step) * tau / 24.0).cos(), (F64(step) * tau / 24.0).sin())
+    expect is_drawn(tab, 1245.0 + 28.0 * across, 268.0 + 28.0 * down)
+    for reach in [36.0, 44.0] {
+      expect color(tab, 1245.0 + reach * across, 268.0 + reach * down).a == 0
+    }
+  }
 }
 
 fn is_dark(rgb: (Int, Int, Int)) -> Bool { rgb.0 < 120 and rgb.1 < 120 and rgb.2 < 120 }

@@ -41,12 +41,19 @@ fn draw_bowling_ball(pen: Pen, radius: F64) {
   draw_dots(pen, Vector {}, [at(1.0, -18.0), at(16.0, -12.0), at(4.0, 1.0)], 5.0, "#241c4d")
 }
 
+// Its handle is the top of its own circle, so that it's never drawn through what it lies on.
 fn draw_kettlebell(pen: Pen, radius: F64) {
-  handle = [at(-18.0, -20.0), at(-26.0, -47.0), at(26.0, -47.0), at(18.0, -20.0)]
-  draw_stroke(pen, handle, ink, 12.0)
-  draw_stroke(pen, handle, "#5d6870", 6.0)
-  draw_disc(pen, Vector {}, radius, "#49535a")
-  write(pen, "32", at(0.0, 2.0), 26, "#dfe6ea")
+  pen.begin_path()
+  pen.arc(0, 0, radius - 4.0, pi, 2.0 * pi)
+  stroke_with(pen, ink, 11.0)
+  stroke_with(pen, "#7d8992", 5.0)
+
+  pen.begin_path()
+  pen.arc(0, 0, radius, 0, pi)
+  pen.ellipse(0, 0, radius, 11, 0, pi, 2.0 * pi)
+  fill_with(pen, "#49535a")
+  stroke_with(pen, ink, 3.0)
+  write(pen, "32", at(0.0, 10.0), 24, "#dfe6ea")
 }
 
 fn draw_pumpkin(pen: Pen, radius: F64) {
