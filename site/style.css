@@ -170,11 +170,17 @@ aside section > button { min-height: 2.5rem; font-weight: 600 }
 
 .turn-sideways { display: none }
 
+/* An upright phone has the buttons right under the picture, however long the checklist is. */
 @media (max-width: 52rem) and (orientation: portrait) {
   .turn-sideways { display: block }
   .page { padding: 0.5rem }
   .game { grid-template-columns: minmax(0, 1fr); gap: 0.65rem }
-  aside { grid-area: 2 / 1 }
+  aside { grid-area: 2 / 1; gap: 0.5rem }
+  .pump, .beads { grid-template-columns: 1fr 1fr; align-items: center; padding: 0.45rem 0.6rem }
+  .readout { gap: 0.5rem }
+  .readout strong { font-size: 1rem }
+  .dial { width: 2.3rem }
+  .job { order: 1 }
 }
 
 /* A phone on its side gives the picture its full height, with the buttons in reach beside it. */

@@ -1,6 +1,9 @@
 import math { tau }
 import test_tabs { BrowserTab, css, open_tab, role, wait }
-import ./helpers { backdrop, color, counts, drag, hold_along, is_drawn, met_items, open_job, point }
+import ./game/jobs { Job }
+import ./helpers {
+  backdrop, color, counts, drag, fits_phone, hold_along, is_drawn, met_items, open_job, point,
+}
 
 with test_tabs
 
@@ -219,6 +222,16 @@ test "the picture and the pump fit a phone, either way up" {
   for target in [css("#room"), "Pump out the air"] {
     box = tab.bounding_box(target)
     expect box.y + box.height <= F64(down)
+  }
+}
+
+test "an upright phone shows the picture and both buttons without scrolling, in every job" {
+  set_time_limit(2m)
+  tab = open_job("Doorway")
+  tab.resize(390, 800)
+  for job in Job.all {
+    tab.click(role(:tab, job.label))
+    expect fits_phone(tab)
   }
 }
 

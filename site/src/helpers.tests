@@ -73,3 +73,11 @@ pub fn is_holding(tab: BrowserTab) -> Bool {
   wait(200ms)
   not met_items(tab).has("Hands off")
 }
+
+// Whether the picture and both buttons are wholly within a window of 390 by 800.
+pub fn fits_phone(tab: BrowserTab) -> Bool {
+  boxes = tab.bounding_boxes(css("#room, .pump button, .beads button"))
+  boxes.size == 3
+    and boxes.all(it => it.y >= 0.0 and it.y + it.height <= 800.0)
+    and not tab.overflows_horizontally(css("html"))
+}
