@@ -1,0 +1,56 @@
+import ../game/rooms { whole_room }
+
+pub fn block(left: Int, top: Int, right: Int, bottom: Int) -> Block {
+  Block { left, top, right, bottom }
+}
+
+pub fn spot(x: Int, y: Int) -> Spot { Spot { x, y } }
+
+fn with_wall(wall: Block) -> Plan { Plan { ..first_hall, walls: first_hall.walls + [wall] } }
+fn with_things(things: Things) -> Plan { Plan { ..first_hall, things } }
+
+expect area(
+  F64(room_inside.left),
+  F64(room_inside.top),
+  F64(room_inside.right),
+  F64(room_inside.bottom),
+) == whole_room
+
+expect Thing.all.all(thing => F64(radius_of(thing)) == thing.radius and all_things.has(thing))
+
+test "a wall may touch the box, and the box has to be in the room" {
+  expect with_wall(block(510, 600, 540, 780)).fault() is none
+  expect with_wall(block(480, 600, 540, 780)).fault() == :box_in_wall
+  expect with_wall(block(240, 600, 270, 630)).fault() == :box_in_wall
+  expect Plan { ..first_hall, sofa: spot(30, 510) }.fault() is none
+  for corner in [spot(0, 510), spot(90, 540), spot(90, 0), spot(1080, 510)] {
+    expect Plan { ..first_hall, sofa: corner }.fault() == :box_outside
+  }
+}
+
+test "a hall has 20 walls at most, which may overlap" {
+  expect Plan { ..first_hall, walls: List.filled(20, block(0, 0, 30, 30)) }.fault() is none
+  expect Plan { ..first_hall, walls: List.filled(21, block(0, 0, 30, 30)) }.fault()
+    == :too_many_walls
+}
+
+test "a thing's circle is in the room, and clear of the walls, the box and the other things" {
+  expect with_things(Things { pumpkin: spot(900, 750) }).fault() == :thing_outside(:pumpkin)
+  expect with_things(Things { pumpkin: spot(900, 720), bowling_ball: spot(960, 720) }).fault()
+    == :thing_in_thing(:bowling_ball, :pumpkin)
+  expect with_things(Things { pumpkin: spot(900, 720), bowling_ball: spot(990, 720) }).fault()
+    is none
+  expect with_things(Things { cat: spot(720, 720) }).fault() == :thing_in_wall(:cat)
+  expect with_things(Things { kettlebell: spot(720, 720) }).fault() is none
+  expect with_things(Things { cat: spot(300, 630) }).fault() == :thing_in_box(:cat)
+}
+
+test "a hall is read back from JSON, and one that breaks a rule isn't" {
+  text = json.encode(with_things(Things { cat: spot(900, 720) }))
+  expect json.try_decode<Hall>(text) == with_things(Things { cat: spot(900, 720) })
+  for wrong in ["45", "3000000", "-30", "300"] {
+    expect json.try_decode<Hall>(text.replace("900", wrong)) is none
+  }
+
+  expect json.try_decode<Hall>(text.replace("630", "690")) is none
+}
