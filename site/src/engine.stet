@@ -1,8 +1,8 @@
 // The page runs this module as Wasm, since it's where nearly all of the time goes. The attempt
 // stays in there. The page sends it orders, and gets a Scene back for each frame.
+import ./game/assignments { Assignment }
 import ./game/attempt { Attempt, Order, ticks_to_hold }
 import ./game/checks { spilled_into }
-import ./game/jobs { Job }
 import ./game/rooms { bead_count, carton }
 import ./physics/air { Air }
 import ./physics/body { Body }
@@ -39,13 +39,14 @@ pub data Gauges {
   met: List<Bool> = [],
   percent_held: Int = 0,
   is_done: Bool = false,
+  tenths: Size = 0,
 } where inside + spilled == bead_count
 
-export fn start(job: Job) -> Engine {
-  // Every job starts with the zipper shut.
+export fn start(assignment: Assignment) -> Engine {
+  // Every job and every hall starts with the zipper shut.
   claim result.current.room.bag.is_zipped and not result.current.room.bag.was_ever_opened
 
-  Engine { current: Attempt(job) }
+  Engine { current: Attempt(assignment) }
 }
 
 export fn advance(edit engine: Engine, orders: [Order], ticks: u8, pointer: Vector?) -> Scene {
@@ -93,5 +94,6 @@ fn gauges_of(current: Attempt) -> Gauges {
     met: current.met,
     percent_held: 100 * current.ticks_held / ticks_to_hold,
     is_done: current.is_done(),
+    tenths: current.tenths(),
   }
 }

@@ -3,6 +3,7 @@
 // stutter, so the physics mustn't lean on it.
 import math { pi }
 import random
+import ./game/jobs { Job }
 import ./referee { expect_fair_tick, expect_true_counts }
 import ./rules/vector { at }
 
@@ -12,7 +13,7 @@ const rounds = 1
 type Session { game: Engine, scene: Scene, rng: random.Rng }
 
 fn Session.new(job: Job, seed: Int) -> Session {
-  var game = start(job)
+  var game = start(:job(job))
   scene = advance(edit game, [], 0, none)
   Session { game, scene, rng: random.new(seed) }
 }

@@ -44,7 +44,7 @@ pub fn toggle_zipper() { @orders.push(:toggle_zipper) }
 // Plays the job until it's stopped, and shows each frame.
 pub fn run(pointer: fn() -> Vector?, show: fn(Scene)) {
   (number, game_job) = (@attempt_number, @job)
-  var game = engine.start(game_job)
+  var game = engine.start(:job(game_job))
   var last_frame = await Window.next_frame()
   var ticks_owed = 0.0
   loop {

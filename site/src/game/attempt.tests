@@ -1,12 +1,14 @@
 // Each job is played through as its advice says, and then in a way that mustn't count.
+import ../hall/plan { Hall, Plan, Things, block, first_hall, spot }
 import ../rules/vector { at }
+import ./jobs { Job }
 
 fn Attempt.wait(edit self, seconds: F64) {
   for _ in 0..(seconds * F64(ticks_a_second)).to_int_clamped() { @tick() }
 }
 
 fn begin(job: Job, inside: Int = 500) -> Attempt {
-  var attempt = Attempt(job)
+  var attempt = Attempt(:job(job))
   if inside < 500 { world.spill_all_but(edit attempt.room, inside) }
   attempt.wait(1.5)
   attempt
@@ -225,4 +227,56 @@ test "the neighbors take the right number of beads, and no fewer or more" {
   var attempt = poured(beads)
   expect attempt.ends_done() == (beads == 215)
   expect attempt.room.bag.spilled_count() >= beads
+}
+
+const all_rug: Hall = Plan { ..first_hall, rug: block(0, 0, 1500, 780) }
+
+test "the first hall doesn't do itself, and can be finished with the zipper shut" {
+  set_time_limit(3m)
+  var attempt = Attempt(:hall(first_hall))
+  attempt.wait(10.0)
+  expect not attempt.is_done() and attempt.met == [false, true, true]
+  for _ in 0..12 {
+    attempt.drag([attempt.tip(1.0, 0.0), at(800.0, 740.0), at(1450.0, 740.0)])
+    if attempt.met[0] { break }
+    attempt.drag([at(450.0, 400.0), at(560.0, 735.0), at(760.0, 735.0)])
+  }
+
+  expect attempt.ends_done() and not attempt.room.bag.was_ever_opened
+}
+
+test "the clock counts tenths, rounded down, and stops when the hall is done" {
+  var attempt = Attempt(:hall(all_rug))
+  for tick in 1..=120 {
+    attempt.tick()
+    expect attempt.is_done() == (tick >= 90) and attempt.tenths() == min(tick / 6, 15)
+  }
+}
+
+test "a hall that must be locked isn't done until it is" {
+  var attempt = Attempt(:hall(Plan { ..all_rug, must_be_locked: true }))
+  expect not attempt.ends_done() and attempt.met == [false, true, true, true]
+  attempt.pump()
+  expect attempt.ends_done()
+}
+
+test "a hall is done with 450 beads inside, and never with 449" {
+  inside = each(449, 450)
+  var attempt = Attempt(:hall(all_rug))
+  world.spill_all_but(edit attempt.room, inside)
+  attempt.wait(3.0)
+  expect attempt.is_done() == (inside == 450) and attempt.met == [true, inside == 450, true]
+}
+
+test "a hall's thing counts when it rides on the sofa, and not on a wall" {
+  things = Things { cat: spot(900, 240) }
+  var attempt = Attempt(:hall(Plan {
+    ..all_rug,
+    walls: [block(810, 300, 900, 330), block(900, 300, 990, 330)],
+    things,
+  }))
+
+  expect not attempt.ends_done() and attempt.met == [true, false, true, true]
+  attempt.drag([at(900.0, 254.0), at(600.0, 200.0), at(300.0, 400.0)])
+  expect attempt.ends_done()
 }

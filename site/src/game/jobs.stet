@@ -1,5 +1,5 @@
 // The jobs of moving day, each with its room and its checklist.
-import ../physics/shapes { area }
+import ../physics/shapes { Area, area }
 import ../physics/things { Thing }
 import ./checks { Check }
 import ./rooms { Room, carton, floor_y, whole_room }
@@ -41,27 +41,28 @@ pub data Item { words: Text, check: Check }
 fn item(words: Str, check: Check) -> Item { Item { words, check } }
 
 // A few beads may be lost on the way, but an empty cover isn't a sofa.
-const stuffed = item("At least 450 beads inside", :holds_at_least(450))
-const locked = item("Locked rigid", :is_locked)
-const let_go = item("Hands off", :is_let_go)
+pub const stuffed = item("At least 450 beads inside", :holds_at_least(450))
+pub const locked = item("Locked rigid", :is_locked)
+pub const let_go = item("Hands off", :is_let_go)
 
-fn riding(words: Str, thing: Thing) -> Item { item(words, :carries(thing, whole_room)) }
+pub fn on_rug(rug: Area) -> Item { item("All of the sofa on the rug", :is_within(rug)) }
+pub fn riding(thing: Thing) -> Item { item(thing.label, :carries(thing, whole_room)) }
 
 pub fn Job.checklist(self) -> List<Item> {
   match self {
-    :doorway => [item("All of the sofa on the rug", :is_within(living_room_rug)), stuffed, let_go]
-    :corner => [item("All of the sofa on the rug", :is_within(downstairs_rug)), stuffed, let_go]
+    :doorway => [on_rug(living_room_rug), stuffed, let_go]
+    :corner => [on_rug(downstairs_rug), stuffed, let_go]
     :cargo => [
-      riding("Bowling ball", :bowling_ball),
-      riding("Pumpkin", :pumpkin),
-      riding("Kettlebell", :kettlebell),
-      riding("Cat", :cat),
+      riding(:bowling_ball),
+      riding(:pumpkin),
+      riding(:kettlebell),
+      riding(:cat),
       stuffed,
       let_go,
     ]
     :on_end => [
       locked,
-      item("All of the sofa on the rug", :is_within(landing_mat)),
+      on_rug(landing_mat),
       item("Taller than the line", :reaches_above(height_mark)),
       stuffed,
       let_go,

@@ -1,3 +1,4 @@
+import random
 import ../game/rooms { whole_room }
 
 pub fn block(left: Int, top: Int, right: Int, bottom: Int) -> Block {
@@ -53,4 +54,40 @@ test "a hall is read back from JSON, and one that breaks a rule isn't" {
   }
 
   expect json.try_decode<Hall>(text.replace("630", "690")) is none
+}
+
+// A hall with the box and most of the things somewhere, and up to 20 walls, many of which meet.
+pub fn some_hall(seed: u32) -> Hall {
+  var rng = random.new(seed)
+  var hall: Hall = Plan {
+    ..first_hall,
+    walls: [],
+    rug: some_block(edit rng, rng.below(50), rng.below(26)),
+    sofa: spot(30 + 30 * rng.below(35), 30 + 30 * rng.below(17)),
+    must_be_locked: rng.chance(0.5),
+  }
+
+  for thing in all_things + all_things {
+    var plan: Plan = copy hall
+    plan.things.put(thing, spot(30 * rng.below(51), 30 * rng.below(27)))
+    hall = Hall.of(plan) else continue
+  }
+
+  for _ in 0..rng.below(60) {
+    wall = if hall.walls.last() is some(last) and rng.chance(0.6) {
+      some_block(edit rng, last.right / 30 - rng.below(3), last.bottom / 30 - rng.below(3))
+    } else {
+      some_block(edit rng, rng.below(50), rng.below(26))
+    }
+
+    hall = Hall.of(Plan { ..hall, walls: hall.walls + [wall] }) else continue
+  }
+
+  hall
+}
+
+fn some_block(edit rng: random.Rng, column: Int, row: Int) -> Block {
+  (left, top) = (30 * column.clamp(0, 49), 30 * row.clamp(0, 25))
+  sizes = [30, 30, 30, 60, 120, 300]
+  block(left, top, min(left + sizes[rng.below(6)], 1500), min(top + sizes[rng.below(6)], 780))
 }
