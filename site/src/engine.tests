@@ -4,6 +4,7 @@
 import math { pi }
 import random
 import ./game/jobs { Job }
+import ./hall/plan { Hall, Plan, Things, block, first_hall, some_hall, spot }
 import ./referee { expect_fair_tick, expect_true_counts }
 import ./rules/vector { at }
 
@@ -12,8 +13,10 @@ const rounds = 1
 
 type Session { game: Engine, scene: Scene, rng: random.Rng }
 
-fn Session.new(job: Job, seed: Int) -> Session {
-  var game = start(:job(job))
+fn Session.new(job: Job, seed: Int) -> Session { Session.at(:job(job), seed) }
+
+fn Session.at(assignment: Assignment, seed: Int) -> Session {
+  var game = start(assignment)
   scene = advance(edit game, [], 0, none)
   Session { game, scene, rng: random.new(seed) }
 }
@@ -133,4 +136,87 @@ test "a fist can't crush loose beads through the carton's side" {
     session.play([:let_go, :press(at(700.0, y)), :press(at(2000.0, y))], 60)
     expect session.scene.palm?.kind == :fist
   }
+}
+
+// The sofa and the things are penned in at the left by a fence that's all seams. From the top, its
+// walls overlap, meet end to end, meet at corners, lie on top of each other and meet side by side.
+// Inside the pen are pegs, a slot 30 high along the floor, and gaps of 6 by the house's own walls.
+pub const pen: Hall = Plan {
+  ..first_hall,
+  walls: [
+    block(780, 0, 810, 120), block(780, 90, 840, 180), block(780, 180, 810, 300),
+    block(780, 300, 810, 390), block(810, 390, 840, 420), block(840, 420, 870, 450),
+    block(810, 450, 840, 480), block(780, 480, 810, 510), block(810, 510, 840, 600),
+    block(810, 510, 840, 600), block(810, 510, 840, 600), block(810, 600, 840, 690),
+    block(810, 690, 840, 780), block(660, 720, 810, 750), block(570, 570, 600, 600),
+    block(630, 450, 660, 480), block(300, 360, 330, 390), block(540, 750, 570, 780),
+    block(30, 300, 150, 330), block(390, 30, 480, 60),
+  ],
+  things: Things {
+    bowling_ball: spot(90, 240),
+    pumpkin: spot(240, 120),
+    kettlebell: spot(420, 180),
+    cat: spot(600, 150),
+  },
+}
+
+// The fence's middle is at this x, at each height.
+fn fence_at(y: F64) -> F64 {
+  if y < 390.0 or 480.0 <= y < 510.0 { 795.0 } else if 420.0 <= y < 450.0 { 855.0 } else { 825.0 }
+}
+
+fn Session.expect_penned(self) {
+  places = @scene.cover + @scene.beads.map(it => it.position) + @scene.placed.map(it => it.position)
+  expect places.all(it => it.x < fence_at(it.y))
+}
+
+test "nothing gets through a fence of seams, and a zipped bag spills nothing against it" {
+  set_time_limit(5m)
+  var session = Session.at(:hall(pen), each(0..rounds))
+  may_unzip = each(false, true)
+  for y in [435.0, 300.0, 765.0, 600.0] {
+    if may_unzip or y == 300.0 {
+      session.play([if may_unzip { :toggle_zipper } else { :toggle_pump }], 1)
+    }
+
+    session.play([:let_go, :press(session.some_target()), :press(at(2000.0, y))], 70)
+    for thing in 0..4 {
+      session.play(
+        [:let_go, :press(session.scene.placed[thing].position), :press(at(400.0, y - 100.0))],
+        25,
+      )
+      session.play([:press(at(2000.0, y))], 35)
+    }
+
+    session.expect_penned()
+  }
+
+  session.play_roughly(10, may_unzip)
+  session.expect_penned()
+  expect (session.scene.gauges.inside == 500) == not may_unzip
+}
+
+test "rough play in random halls keeps every rule" {
+  set_time_limit(5m)
+  seed = each(0..4 * rounds)
+  var session = Session.at(:hall(some_hall(u32(seed))), seed)
+  session.play_roughly(10, false)
+  expect session.scene.gauges.inside == 500
+  session.play_roughly(8, true)
+}
+
+test "a sofa and a ball lie still on twenty walls that are all in one place" {
+  set_time_limit(2m)
+  walls = List.filled_by(20, i => block(0, 600, 1500 - 30 * i, 630 + 30 * (i % 5)))
+  hall: Hall = Plan {
+    ..first_hall,
+    walls,
+    sofa: spot(90, 330),
+    things: Things { kettlebell: spot(750, 90) },
+  }
+
+  var session = Session.at(:hall(hall), 0)
+  session.play([], 240)
+  expect session.scene.churn < 0.5
+  expect session.scene.placed[0].position.distance_to(at(750.0, 568.0)) < 0.1
 }
