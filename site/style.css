@@ -143,6 +143,11 @@ aside section > button { min-height: 2.5rem; font-weight: 600 }
 .job progress::-webkit-progress-value { background: var(--done) }
 .job progress::-moz-progress-bar { background: var(--done) }
 
+.hall-bar { grid-template-columns: 1fr auto; align-items: center }
+.hall-bar .segmented { display: grid; grid-template-columns: 1fr 1fr }
+.hall-bar > p { grid-column: 1 / -1 }
+.times { display: flex; justify-content: space-between; font-variant-numeric: tabular-nums }
+
 .readout { display: flex; align-items: center; gap: 0.8rem }
 .readout p { display: grid }
 .readout strong { font: 700 1.2rem var(--font-heading) }

@@ -2,10 +2,13 @@ import site
 import widgets/tabs
 import ./clipboard { Checklist, JobTabs }
 import ./controls { Beads, Pump }
+import ./hall_bar { HallBar }
 import ./help { Hints, KeysButton, run_shortcut }
+import ./play
 import ./settings { Settings }
 import ./speaker
 import ./stage { Stage }
+import ./workbench { Workbench }
 
 const config = site.Config { base: "./", wasm: ["site/src/engine"] }
 
@@ -24,12 +27,21 @@ view Page() {
       <JobTabs/>
     </header>
     <tabs.Panel id="jobs" class="game">
-      <Stage/>
+      if play.assignment is some(assignment) {
+        <Stage assignment={assignment}/>
+      } else {
+        <Workbench/>
+      }
       <footer>
         <Hints/>
         <div class="settings"><Settings/><KeysButton/></div>
       </footer>
-      <aside><Checklist/><Pump/><Beads/></aside>
+      <aside>
+        if play.job is none { <HallBar/> }
+        if play.assignment is some(assignment) {
+          <Checklist items={assignment.checklist()}/><Pump/><Beads/>
+        }
+      </aside>
     </tabs.Panel>
   </main>
 }

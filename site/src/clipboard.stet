@@ -1,27 +1,39 @@
 // The list of jobs, and the checklist of the one that's being played.
 import icons { Icon }
 import widgets/tabs
-import ./game/jobs { Job }
+import ./game/jobs { Item, Job }
 import ./play
 
 // Free play is last, and has nothing to finish.
 live jobs_left = Job.all.filter(job => job != :free_play and not play.is_finished(job))
 
 // This is the next job that's still to do, or else an earlier one that was skipped.
-live next_job =
-  @jobs_left.first_where(job => Int(job) > Int(play.job)) else @jobs_left.first() else :free_play
+fn job_after(done: Job) -> Job {
+  @jobs_left.first_where(job => Int(job) > Int(done)) else @jobs_left.first() else :free_play
+}
+
+type Tab = job(Job) | my_hall
+
+const all_tabs = Job.all.map(job => Tab.job(job)) + [Tab.my_hall]
+
+live current_tab: Tab = if play.job is some(job) { :job(job) } else { :my_hall }
+
+fn open(tab: Tab) {
+  if tab == @current_tab { return }
+  play.begin(if tab is :job(job) { :job(job) } else { :building })
+}
 
 pub view JobTabs() {
   <tabs.Tabs
     id="jobs"
     aria-label="Jobs"
-    items={Job.all}
-    selected={play.job}
-    on.select={if value != play.job { play.begin(value) }}
+    items={all_tabs}
+    selected={@current_tab}
+    on.select={open(value)}
   >
-    view label(job) {
-      {job.label}
-      if play.is_finished(job) {
+    view label(tab) {
+      if tab is :job(job) { {job.label} } else { "My hall" }
+      if tab is :job(job) and play.is_finished(job) {
         <span class="finished">
           <Icon name={icons.check}/><span class="sr-only">"(done)"</span>
         </span>
@@ -30,18 +42,18 @@ pub view JobTabs() {
   </tabs.Tabs>
 }
 
-pub view Checklist() {
+pub view Checklist(items: [Item]) {
   <section class="job" aria-label="The job">
     <header>
-      <h2>{play.job.title}</h2>
-      <button class="ghost small" on.click={play.begin(play.job)}>
+      <h2>{play.job?.title else "My hall"}</h2>
+      <button class="ghost small" on.click={play.restart()}>
         <Icon name={icons.rotate_ccw}/>"Restart"
       </button>
     </header>
-    <p>{play.job.advice()}</p>
-    if play.job != :free_play {
+    if play.job is some(job) { <p>{job.advice()}</p> }
+    if not items.is_empty() {
       <ul>
-        for i, item in play.job.checklist() key i {
+        for i, item in items key i {
           is_met = play.gauges.met.get(i) == true
           <li class.met={is_met}>
             <span class="tick" role="img" aria-label={if is_met { "Met:" } else { "Not yet:" }}>
@@ -63,10 +75,16 @@ pub view Stamp() {
   <div class="stamp-place" role="status">
     if play.gauges.is_done {
       <div class="stamp">
-        <strong>
-          if @jobs_left.is_empty() { "All moved in!" } else { "Job done!" }
-        </strong>
-        <button class="primary" on.click={play.begin(@next_job)}>"Next: {@next_job.title}"</button>
+        if play.job is some(job) {
+          next = job_after(job)
+          <strong>
+            if @jobs_left.is_empty() { "All moved in!" } else { "Job done!" }
+          </strong>
+          <button class="primary" on.click={play.begin(:job(next))}>"Next: {next.title}"</button>
+        } else {
+          <strong>"Job done!"</strong>
+          <button class="primary" on.click={play.begin(:building)}>"Back to building"</button>
+        }
       </div>
     }
   </div>

@@ -26,7 +26,7 @@ pub fn run_shortcut(event: KeyEvent) {
     :zipper => play.toggle_zipper()
     :cut_away => settings.toggle_cut_away()
     :sound => settings.toggle_sound()
-    :restart => play.begin(play.job)
+    :restart => play.restart()
   }
 }
 

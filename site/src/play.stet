@@ -2,17 +2,32 @@
 import json { Json }
 import storage
 import ./engine { Gauges, Scene }
+import ./game/assignments { Assignment }
 import ./game/attempt { Order }
 import ./game/jobs { Job }
+import ./hall/plan { Hall }
+import ./my_hall
 import ./physics/world { ticks_a_second }
 import ./rules/vector { Vector }
 
 // A slow screen plays in slow motion rather than falling ever further behind.
 const most_ticks_a_frame = 4
 
-pub var job = Job.doorway
+pub type Mode = job(Job) | building | trying(Hall)
+
+pub var mode = Mode.job(:doorway)
 pub var gauges = Gauges {}
 var orders: List<Order> = []
+
+// This is none in a hall.
+pub live job: Job? = if @mode is :job(it) { it } else { none }
+pub live is_building = @mode is :building
+
+pub live assignment: Assignment? = match @mode {
+  :job(it) => Assignment.job(it)
+  :building => none
+  :trying(hall) => Assignment.hall(hall)
+}
 
 // This changes whenever a job is begun, even if it's the same job again.
 pub var attempt_number = 0
@@ -25,11 +40,21 @@ live progress = storage.slot("progress", Progress {})
 
 pub fn is_finished(asked: Job) -> Bool { @progress.value.finished.has(asked.name) }
 
-pub fn begin(chosen: Job) {
-  @job = chosen
+pub fn begin(chosen: Mode) {
+  @mode = chosen
   @gauges = Gauges {}
   @orders = []
   @attempt_number += 1
+}
+
+pub fn try_hall() { begin(:trying(my_hall.hall)) }
+
+pub fn restart() {
+  match @mode {
+    :job(_) => begin(@mode)
+    :building => {}
+    :trying(_) => try_hall()
+  }
 }
 
 pub fn give(order: Order) {
@@ -43,8 +68,8 @@ pub fn toggle_zipper() { @orders.push(:toggle_zipper) }
 
 // Plays the job until it's stopped, and shows each frame.
 pub fn run(pointer: fn() -> Vector?, show: fn(Scene)) {
-  (number, game_job) = (@attempt_number, @job)
-  var game = engine.start(:job(game_job))
+  number = @attempt_number
+  var game = engine.start(@assignment else return)
   var last_frame = await Window.next_frame()
   var ticks_owed = 0.0
   loop {
@@ -59,12 +84,13 @@ pub fn run(pointer: fn() -> Vector?, show: fn(Scene)) {
     if ticks == 0 { continue }
     ticks_owed -= F64(ticks)
     scene = engine.advance(edit game, replace(edit @orders, []), u8(ticks), pointer())
-    if scene.gauges.is_done and not @gauges.is_done { record_finished(game_job.name) }
+    if scene.gauges.is_done and not @gauges.is_done { record_finished() }
     @gauges = scene.gauges
     show(scene)
   }
 }
 
-fn record_finished(name: Str) {
+fn record_finished() {
+  name = @job?.name else return
   @progress.change(it => if not it.finished.has(name) { it.finished.push(name) })
 }

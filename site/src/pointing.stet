@@ -60,7 +60,8 @@ table stride_of(key: Str) -> Vector? {
 // The keyboard's hand starts on the sofa.
 pub fn press_key(event: KeyEvent) {
   if event.alt or event.ctrl or event.meta { return }
-  place = @pointer else play.job.room.sofa_at + at(0.0, 50.0)
+  assignment = play.assignment else return
+  place = @pointer else assignment.room().sofa_at + at(0.0, 50.0)
   if stride_of(event.key) is some(stride) {
     event.prevent_default()
     point_at(whole_room.nearest_to(place + stride))

@@ -2,6 +2,7 @@
 import browser
 import ./clipboard { Stamp }
 import ./engine { Scene }
+import ./game/assignments { Assignment }
 import ./game/rooms { height, width }
 import ./picture/cargo { draw_thing }
 import ./picture/glove { draw_glove, draw_invitation, draw_open_hand }
@@ -15,8 +16,10 @@ import ./speaker
 
 // The canvases have this many pixels for each unit of the room, whatever size they're shown at.
 const sharpness = 1.25
+pub const canvas_width = (width * sharpness).to_int_clamped()
+pub const canvas_height = (height * sharpness).to_int_clamped()
 
-fn pen_for(canvas: HTMLCanvasElement) -> Pen? {
+pub fn pen_for(canvas: HTMLCanvasElement) -> Pen? {
   pen = try canvas.get_context("2d")
   pen.set_transform(sharpness, 0, 0, sharpness, 0, 0)
   pen.line_cap = :round
@@ -47,7 +50,7 @@ fn draw(pen: Pen, scene: Scene) {
   }
 }
 
-pub view Stage() {
+pub view Stage(assignment: Assignment) {
   <div class="stage">
     <div
       id="room"
@@ -62,21 +65,24 @@ pub view Stage() {
       on.contextmenu={event.prevent_default()}
       on.keydown={pointing.press_key(event)}
     >
-      <Canvases key={play.attempt_number}/>
+      <Canvases assignment={assignment} key={play.attempt_number}/>
     </div>
     <Stamp/>
   </div>
 }
 
 // The house is painted once, behind a canvas for all that moves.
-view Canvases() {
-  (across, down) = ((width * sharpness).to_int_clamped(), (height * sharpness).to_int_clamped())
-
+view Canvases(assignment: Assignment) {
   <canvas
     class="house"
-    width={across}
-    height={down}
-    on.mount={if pen_for(element) is some(pen) { draw_house(pen, play.job) }}
+    width={canvas_width}
+    height={canvas_height}
+    on.mount={if pen_for(element) is some(pen) { draw_house(pen, assignment) }}
   ></canvas>
-  <canvas class="moving" width={across} height={down} on.mount={await animate(element)}></canvas>
+  <canvas
+    class="moving"
+    width={canvas_width}
+    height={canvas_height}
+    on.mount={await animate(element)}
+  ></canvas>
 }

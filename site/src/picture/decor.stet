@@ -2,6 +2,7 @@
 // something that the sofa could bump into.
 import browser
 import math { pi }
+import ../game/assignments { Assignment }
 import ../game/jobs { Job }
 import ../physics/shapes { Area, area }
 import ../rules/vector { Vector, at }
@@ -46,8 +47,13 @@ fn pieces(job: Job) -> List<(Piece, Vector)> {
   }
 }
 
-pub fn draw_decor(pen: Pen, job: Job) {
-  for (piece, place) in pieces(job) {
+// A hall's are high up, out of the way of most of what's built.
+const hall_pieces: List<(Piece, Vector)> = [
+  (:casement, at(320.0, 240.0)), (:lamp, at(1090.0, 24.0)), (:clock, at(1350.0, 170.0)),
+]
+
+pub fn draw_decor(pen: Pen, assignment: Assignment) {
+  for (piece, place) in if assignment is :job(job) { pieces(job) } else { hall_pieces } {
     pen.save()
     pen.translate(place.x, place.y)
     match piece {

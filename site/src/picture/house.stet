@@ -1,40 +1,47 @@
-// Draws a job's room, as a slice through the house. Nothing here moves, so it's drawn only once.
+// Draws a job's room or a hall, as a slice through the house. Nothing here moves, so it's drawn
+// only once.
 import browser
-import ../game/jobs { Job }
+import ../game/assignments { Assignment }
 import ../game/rooms { Fixture, floor_y, height, shell, width }
 import ../physics/shapes { Area, area }
 import ../rules/vector { at }
 import ./decor { draw_decor, draw_open_door }
-import ./marks { draw_marks }
+import ./marks { draw_hall_rug, draw_marks }
 import ./strokes { Pen, add_box, add_circle, add_line, fill_box, fill_with, ink, stroke_with }
 
-table wallpaper(job: Job) -> Str {
-  :doorway   => "#d5e5d8"
-  :corner    => "#d3e1ea"
-  :cargo     => "#e9e2c9"
-  :on_end    => "#dfd9ea"
-  :arch      => "#f1dcd6"
-  :bridge    => "#cfe4e2"
-  :pour      => "#dde6c8"
-  :free_play => "#f3e2bd"
+table wallpaper(assignment: Assignment) -> Str {
+  :job(:doorway)   => "#d5e5d8"
+  :job(:corner)    => "#d3e1ea"
+  :job(:cargo)     => "#e9e2c9"
+  :job(:on_end)    => "#dfd9ea"
+  :job(:arch)      => "#f1dcd6"
+  :job(:bridge)    => "#cfe4e2"
+  :job(:pour)      => "#dde6c8"
+  :job(:free_play) => "#f3e2bd"
+  :hall(_)         => "#ecdfd0"
 }
 
-pub fn draw_house(pen: Pen, job: Job) {
-  fill_box(pen, area(0.0, 0.0, width, height), wallpaper(job))
+pub fn draw_house(pen: Pen, assignment: Assignment) {
+  fill_box(pen, area(0.0, 0.0, width, height), wallpaper(assignment))
   for stripe in 0..25 {
     left = F64(stripe) * 60.0 + 15.0
     fill_box(pen, area(left, 0.0, left + 30.0, height), "rgb(255 255 255 / 0.22)")
   }
 
   fill_box(pen, area(0.0, floor_y - 26.0, width, floor_y), "#fbf6ea")
-  draw_decor(pen, job)
-  draw_marks(pen, job)
-  if job == :doorway {
+  draw_decor(pen, assignment)
+  match assignment {
+    :job(job) => draw_marks(pen, job)
+    :hall(hall) => draw_hall_rug(pen, hall.rug.area())
+  }
+
+  if assignment == :job(:doorway) {
     draw_open_door(pen, rooms.lintel.right, rooms.lintel.bottom, floor_y - 12.0)
   }
 
-  for fixture in job.room.fixtures { draw_furniture(pen, fixture) }
-  draw_brickwork(pen, (shell() + job.room.fixtures).filter(it => it.material == :plaster))
+  fixtures = assignment.room().fixtures
+  for fixture in fixtures { draw_furniture(pen, fixture) }
+  draw_brickwork(pen, (shell() + fixtures).filter(it => it.material == :plaster))
 }
 
 // All the edges are drawn before any of the bricks, so walls that overlap look like one.

@@ -1,10 +1,11 @@
 // Draws the places that a job's checklist talks about.
 import browser
 import ../game/jobs { Job }
+import ../game/rooms { whole_room }
 import ../physics/shapes { Area, area }
 import ../rules/vector { Vector, at }
 import ./strokes {
-  Pen, add_circle, add_line, draw_dots, fill_box, fill_with, ink, stroke_with, write,
+  Pen, add_box, add_circle, add_line, draw_dots, fill_box, fill_with, ink, stroke_with, write,
 }
 
 const chalk = "#1b7089"
@@ -31,12 +32,24 @@ fn draw_dashes(pen: Pen, from: Vector, to: Vector) {
   pen.set_line_dash(List<F64>())
 }
 
-fn draw_zone(pen: Pen, zone: Area, words: Str) {
+pub fn draw_dashed_box(pen: Pen, box: Area, color: Str) {
+  pen.begin_path()
+  add_box(pen, box, 0.0)
+  pen.set_line_dash([10.0, 14.0])
+  stroke_with(pen, color, 4.0)
+  pen.set_line_dash(List<F64>())
+}
+
+fn draw_glow(pen: Pen, zone: Area) {
   glow = pen.create_linear_gradient(0, zone.top, 0, zone.bottom)
   glow.add_color_stop(0, "rgb(255 255 255 / 0)")
   glow.add_color_stop(1, "rgb(255 255 255 / 0.6)")
   pen.fill_style = glow
   pen.fill_rect(zone.left, zone.top, zone.width(), zone.height())
+}
+
+fn draw_zone(pen: Pen, zone: Area, words: Str) {
+  draw_glow(pen, zone)
   for x in [zone.left, zone.right] { draw_dashes(pen, at(x, zone.bottom), at(x, zone.top + 40.0)) }
   write(pen, words, at(zone.middle().x, zone.top + 50.0), 32, chalk)
 }
@@ -47,6 +60,30 @@ fn draw_rug(pen: Pen, place: Area) {
     area(place.left, place.bottom - 280.0, place.right, place.bottom),
     "Sofa goes here",
   )
+  draw_pile(pen, place)
+}
+
+// A hall's rug can be any size and anywhere, so all four of its sides are marked.
+pub fn draw_hall_rug(pen: Pen, rug: Area) {
+  from = whole_room.nearest_to(at(rug.left, rug.top))
+  to = whole_room.nearest_to(at(rug.right, rug.bottom))
+  zone = area(from.x, from.y, to.x, to.y)
+  draw_glow(pen, zone)
+  draw_dashed_box(pen, zone, chalk)
+  if zone.width() >= 260.0 and zone.height() >= 60.0 {
+    write(
+      pen,
+      "Sofa goes here",
+      at(zone.middle().x, max(zone.middle().y, zone.bottom - 230.0) - 6.0),
+      32,
+      chalk,
+    )
+  }
+
+  draw_pile(pen, zone)
+}
+
+fn draw_pile(pen: Pen, place: Area) {
   fill_box(pen, area(place.left, place.bottom - 12.0, place.right, place.bottom + 8.0), chalk, 8.0)
   pen.begin_path()
   for dot in 1..(place.width() / 26.0).to_int_clamped(0, 100) {

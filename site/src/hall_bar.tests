@@ -1,0 +1,39 @@
+import test_tabs { css, role, wait }
+import ./helpers { backdrop, counts, is_drawn, met_items, open_job }
+
+with test_tabs
+
+test "My hall is the last tab, and opens in Build, where nothing falls" {
+  tab = open_job("My hall")
+  expect tab.texts(role(:tab)).last() == "My hall"
+  expect tab.attribute("Build", "aria-pressed") == "true" and not tab.is_visible("Restart")
+  for key in ["r", "z", "p"] { tab.press(key) }
+  wait(1s)
+  expect tab.attribute("Build", "aria-pressed") == "true" and is_drawn(tab, 300.0, 540.0)
+  expect backdrop(tab, 660.0, 675.0).0 < 120 and backdrop(tab, 660.0, 705.0).0 > 200
+
+  tab.click("Try it")
+  wait(2s)
+  expect not is_drawn(tab, 300.0, 540.0) and is_drawn(tab, 300.0, 740.0)
+  expect tab.is_visible("Open the zipper") and tab.is_visible("Soft")
+
+  tab.click(role(:tab, "Arch"))
+  tab.click(role(:tab, "My hall"))
+  wait(100ms)
+  expect tab.attribute("Build", "aria-pressed") == "true" and is_drawn(tab, 300.0, 540.0)
+}
+
+test "the first hall isn't done if it's left alone, and Restart starts its clock again" {
+  set_time_limit(2m)
+  tab = open_job("My hall")
+  tab.click("Try it")
+  wait(10s)
+  expect tab.texts(css(".job li"))
+    == ["All of the sofa on the rug", "At least 450 beads inside", "Hands off"]
+  expect met_items(tab).size == 2 and counts(tab) == [500, 0, 500]
+  expect tab.texts(role(:timer)) == ["10.0 s"] and not tab.is_visible("Job done!")
+
+  tab.click("Restart")
+  wait(1s)
+  expect tab.texts(role(:timer)) == ["1.0 s"] and tab.texts(css("h2")) == ["My hall"]
+}

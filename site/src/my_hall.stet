@@ -1,0 +1,4 @@
+// The player's own hall.
+import ./hall/plan { Hall, first_hall }
+
+pub live hall: Hall = first_hall

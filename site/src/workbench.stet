@@ -1,0 +1,46 @@
+// The picture of the player's hall while it's being built.
+import browser
+import ./engine
+import ./hall/plan { Hall }
+import ./my_hall
+import ./picture/blueprint { draw_blueprint }
+import ./picture/house { draw_house }
+import ./picture/strokes { Pen }
+import ./settings
+import ./stage { canvas_height, canvas_width, pen_for }
+
+// What a try would start with, before anything has fallen.
+fn opening_scene(hall: Hall) -> engine.Scene {
+  var game = engine.start(:hall(hall))
+  engine.advance(edit game, [], 0, none)
+}
+
+fn pen_at(selector: Str) -> Pen? {
+  pen_for(try document.query_selector(selector)?.as<HTMLCanvasElement>())
+}
+
+pub view Workbench() {
+  var scene: engine.Scene? = none
+
+  task paint_house {
+    restart on my_hall.hall
+
+    await next_draw()
+    draw_house(pen_at("#room .house") else return, :hall(my_hall.hall))
+    @scene = opening_scene(my_hall.hall)
+  }
+
+  task paint_pieces {
+    restart on @scene, settings.is_cut_away
+
+    pen = pen_at("#room .moving") else return
+    draw_blueprint(pen, my_hall.hall, @scene else return, settings.is_cut_away)
+  }
+
+  <div class="stage">
+    <div id="room" class="building" role="application" tabindex="0" aria-label="Your hall">
+      <canvas class="house" width={canvas_width} height={canvas_height}></canvas>
+      <canvas class="moving" width={canvas_width} height={canvas_height}></canvas>
+    </div>
+  </div>
+}
