@@ -148,6 +148,8 @@ aside section > button { min-height: 2.5rem; font-weight: 600 }
 .hall-bar > p { grid-column: 1 / -1 }
 .times { display: flex; justify-content: space-between; font-variant-numeric: tabular-nums }
 
+.toolbox footer { justify-content: space-between }
+
 .readout { display: flex; align-items: center; gap: 0.8rem }
 .readout p { display: grid }
 .readout strong { font: 700 1.2rem var(--font-heading) }

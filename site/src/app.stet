@@ -8,6 +8,7 @@ import ./play
 import ./settings { Settings }
 import ./speaker
 import ./stage { Stage }
+import ./toolbox { Toolbox }
 import ./workbench { Workbench }
 
 const config = site.Config { base: "./", wasm: ["site/src/engine"] }
@@ -40,6 +41,8 @@ view Page() {
         if play.job is none { <HallBar/> }
         if play.assignment is some(assignment) {
           <Checklist items={assignment.checklist()}/><Pump/><Beads/>
+        } else {
+          <Toolbox/>
         }
       </aside>
     </tabs.Panel>

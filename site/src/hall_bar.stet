@@ -1,5 +1,6 @@
 // What's beside the picture in a hall, whether it's being built or tried.
 import icons { Icon }
+import ./my_hall
 import ./play
 
 fn seconds(tenths: Size) -> Text { "{tenths / 10}.{tenths % 10} s" }
@@ -18,6 +19,20 @@ pub view HallBar() {
       if not play.is_building {
         <span>"Time " <b role="timer">{seconds(play.gauges.tenths)}</b></span>
       }
+      <span class="best">
+        if my_hall.best_tenths is some(best) {
+          "Best time " <b>{seconds(best)}</b>
+        } else {
+          "No best time yet"
+        }
+      </span>
     </p>
+    if my_hall.is_unsaved {
+      <p class="danger" role="alert">"Your hall couldn't be saved, so a reload may lose it."</p>
+    } else if my_hall.was_unreadable {
+      <p class="danger" role="alert">
+        "Your saved hall couldn't be read, so this is the first hall."
+      </p>
+    }
   </section>
 }

@@ -1,5 +1,8 @@
 // The page tests name places in the room's own units, whatever size it's shown at.
+import json
 import test_tabs { BrowserTab, TestColor, css, open_blank_tab, open_tab, role, wait }
+import ./hall/kept { Kept }
+import ./hall/plan { Hall, first_hall }
 
 fn scale_of(tab: BrowserTab) -> F64 { tab.bounding_box(css("#room")).width / 1500.0 }
 
@@ -81,3 +84,24 @@ pub fn fits_phone(tab: BrowserTab) -> Bool {
     and boxes.all(it => it.y >= 0.0 and it.y + it.height <= 800.0)
     and not tab.overflows_horizontally(css("html"))
 }
+
+// Opens Build in a browser that has saved this hall.
+pub fn open_hall(hall: Hall, best_tenths: Size? = none) -> BrowserTab {
+  tab = open_blank_tab()
+  tab.store(:local, "hall", json.encode(Kept { hall, best_tenths }))
+  tab.visit("/")
+  tab.set_frame_rate(20)
+  tab.click(role(:tab, "My hall"))
+  tab
+}
+
+pub fn reload_to_build(tab: BrowserTab) {
+  tab.reload()
+  tab.click(role(:tab, "My hall"))
+}
+
+pub fn saved_hall(tab: BrowserTab) -> Hall {
+  json.decode<Kept>(tab.stored(:local, "hall") else return first_hall).hall
+}
+
+pub fn best_time(tab: BrowserTab) -> Text { tab.texts(css(".best")).join("") }

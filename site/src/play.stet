@@ -84,13 +84,17 @@ pub fn run(pointer: fn() -> Vector?, show: fn(Scene)) {
     if ticks == 0 { continue }
     ticks_owed -= F64(ticks)
     scene = engine.advance(edit game, replace(edit @orders, []), u8(ticks), pointer())
-    if scene.gauges.is_done and not @gauges.is_done { record_finished() }
+    if scene.gauges.is_done and not @gauges.is_done { record_finished(scene.gauges.tenths) }
     @gauges = scene.gauges
     show(scene)
   }
 }
 
-fn record_finished() {
-  name = @job?.name else return
-  @progress.change(it => if not it.finished.has(name) { it.finished.push(name) })
+fn record_finished(tenths: Size) {
+  match copy @mode {
+    :job(done) =>
+      @progress.change(it => if not it.finished.has(done.name) { it.finished.push(done.name) })
+    :trying(hall) => my_hall.record_time(hall, tenths)
+    :building => {}
+  }
 }

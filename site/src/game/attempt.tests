@@ -1,5 +1,5 @@
 // Each job is played through as its advice says, and then in a way that mustn't count.
-import ../hall/plan { Hall, Plan, Things, block, first_hall, spot }
+import ../hall/plan { Plan, Things, all_rug, block, first_hall, spot }
 import ../rules/vector { at }
 import ./jobs { Job }
 
@@ -228,8 +228,6 @@ test "the neighbors take the right number of beads, and no fewer or more" {
   expect attempt.ends_done() == (beads == 215)
   expect attempt.room.bag.spilled_count() >= beads
 }
-
-const all_rug: Hall = Plan { ..first_hall, rug: block(0, 0, 1500, 780) }
 
 test "the first hall doesn't do itself, and can be finished with the zipper shut" {
   set_time_limit(3m)

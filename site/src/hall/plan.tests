@@ -7,6 +7,9 @@ pub fn block(left: Int, top: Int, right: Int, bottom: Int) -> Block {
 
 pub fn spot(x: Int, y: Int) -> Spot { Spot { x, y } }
 
+// Left alone, a try of this is done as soon as it can be.
+pub const all_rug: Hall = Plan { ..first_hall, rug: block(0, 0, 1500, 780) }
+
 fn with_wall(wall: Block) -> Plan { Plan { ..first_hall, walls: first_hall.walls + [wall] } }
 fn with_things(things: Things) -> Plan { Plan { ..first_hall, things } }
 
