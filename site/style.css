@@ -51,6 +51,19 @@ h1 { font-size: 1.45rem; white-space: nowrap }
   -webkit-user-select: none;
 }
 #room:active { cursor: grabbing }
+/* Only the canvases are rounded in Build, so that a drag can start in the very corner. */
+#room.building { overflow: visible; border-radius: 0; box-shadow: none; cursor: crosshair }
+.building canvas { border-radius: 14px }
+.building .house { box-shadow: 0 2px 10px rgb(58 42 38 / 0.3) }
+.position {
+  position: absolute;
+  inset: auto 0.8rem 0;
+  color: var(--paper);
+  font-size: clamp(0.65rem, 1.3vw, 0.95rem);
+  font-variant-numeric: tabular-nums;
+  line-height: 2.8vw;
+  pointer-events: none;
+}
 canvas { grid-area: 1 / 1; width: 100%; pointer-events: none }
 
 [role=tablist] { max-width: 100%; overflow-x: auto; border: 0; box-shadow: none; gap: 0.15rem }
@@ -148,6 +161,25 @@ aside section > button { min-height: 2.5rem; font-weight: 600 }
 .hall-bar > p { grid-column: 1 / -1 }
 .times { display: flex; justify-content: space-between; font-variant-numeric: tabular-nums }
 
+.tools { display: grid; grid-template-columns: repeat(4, 1fr); gap: 0.3rem }
+.tools label {
+  position: relative;
+  display: grid;
+  place-items: center;
+  align-content: center;
+  gap: 0.15rem;
+  min-height: 3.3rem;
+  border-radius: var(--radius);
+  background: #f5ecd9;
+  font-size: 0.78rem;
+  line-height: 1.1;
+  text-align: center;
+}
+.tools svg { font-size: 1.15rem }
+.tools input { position: absolute; inset: 0; width: 100%; height: 100%; margin: 0; opacity: 0; cursor: pointer }
+.tools label:has(:checked) { background: var(--ink); color: var(--paper) }
+.tools label:has(:focus-visible) { outline: 2px solid var(--ring); outline-offset: 2px }
+.advice { min-height: 2lh }
 .toolbox footer { justify-content: space-between }
 
 .readout { display: flex; align-items: center; gap: 0.8rem }

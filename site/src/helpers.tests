@@ -105,3 +105,14 @@ pub fn saved_hall(tab: BrowserTab) -> Hall {
 }
 
 pub fn best_time(tab: BrowserTab) -> Text { tab.texts(css(".best")).join("") }
+
+// A drag with a building tool, which has nothing to wait for.
+pub fn use_tool(tab: BrowserTab, tool: Str, from: (F64, F64), to: (F64, F64)? = none) {
+  tab.click(role(:radio, tool))
+  point(tab, from.0, from.1)
+  tab.pointer_down()
+  if to is some((x, y)) { point(tab, x, y) }
+  tab.pointer_up()
+}
+
+pub fn pieces(tab: BrowserTab) -> List<Text> { tab.texts(css(".pieces li")) }

@@ -6,13 +6,13 @@ import ./rules/vector { Vector, at }
 const key_stride = 30.0
 
 // There's one hand, so other fingers are ignored while one of them has it closed.
-type Holder = nobody | keyboard | device(id: Int)
+pub type Holder = nobody | keyboard | device(id: Int)
 
 var holder = Holder.nobody
 pub var pointer: Vector? = none
 pub var has_pressed = false
 
-fn place_of(event: PointerEvent) -> Vector { at(event.x, event.y) * (width / event.width) }
+pub fn place_of(event: PointerEvent) -> Vector { at(event.x, event.y) * (width / event.width) }
 
 fn is_ignored(event: PointerEvent) -> Bool { @holder is :device(id) and id != event.id }
 

@@ -1,7 +1,10 @@
 // The picture of the player's hall while it's being built.
 import browser
+import ./drafting
 import ./engine
+import ./hall/pieces { pieces_of }
 import ./hall/plan { Hall }
+import ./hall/words { edit_words, piece_words, spot_words }
 import ./my_hall
 import ./picture/blueprint { draw_blueprint }
 import ./picture/house { draw_house }
@@ -38,9 +41,32 @@ pub view Workbench() {
   }
 
   <div class="stage">
-    <div id="room" class="building" role="application" tabindex="0" aria-label="Your hall">
+    <div
+      id="room"
+      class="building"
+      role="application"
+      tabindex="0"
+      aria-label="Your hall"
+      on.pointerdown={drafting.press(event)}
+      on.pointermove={drafting.move(event)}
+      on.pointerup={drafting.lift(event)}
+      on.pointercancel={drafting.interrupt(event)}
+      on.pointerleave={drafting.leave()}
+      on.contextmenu={event.prevent_default()}
+      on.keydown.escape={drafting.cancel()}
+    >
       <canvas class="house" width={canvas_width} height={canvas_height}></canvas>
       <canvas class="moving" width={canvas_width} height={canvas_height}></canvas>
     </div>
+    <p class="position" role="status">
+      if drafting.pending is some(change) {
+        {edit_words(change)}
+      } else if drafting.cursor is some(spot) {
+        {spot_words(spot)}
+      }
+    </p>
+    <ul class="pieces sr-only" aria-label="What's in your hall">
+      for i, piece in pieces_of(my_hall.hall) key i { <li>{piece_words(piece)}</li> }
+    </ul>
   </div>
 }

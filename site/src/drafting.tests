@@ -1,0 +1,137 @@
+import test_tabs { BrowserTab, css, role, wait }
+import ./hall/plan { Plan, all_rug, block, first_hall }
+import ./helpers {
+  backdrop, best_time, drag, is_drawn, open_hall, open_job, open_with_touch, pieces, point,
+  reload_to_build, saved_hall, slide, touch, use_tool,
+}
+
+with test_tabs
+
+const first_pieces: List<Text> = [
+  "Wall from (630, 0) to (690, 690)",
+  "Sofa's box from (90, 510) to (510, 780)",
+  "Rug from (720, 0) to (1500, 780)",
+]
+
+fn message(tab: BrowserTab) -> Text { tab.texts(role(:alert)).join(" ") }
+fn is_wall(tab: BrowserTab, x: F64, y: F64) -> Bool { backdrop(tab, x, y).0 < 120 }
+
+test "a wall is drawn on the grid and saved, and one with no width is refused" {
+  tab = open_job("My hall")
+  expect pieces(tab) == first_pieces
+  use_tool(tab, "Wall", (914.0, 436.0), to: (1046.0, 404.0))
+  use_tool(tab, "Wall", (900.0, 200.0), to: (910.0, 350.0))
+  expect message(tab) == "A wall or a rug has to be at least 30 wide and 30 high."
+
+  reload_to_build(tab)
+  expect pieces(tab)[1] == "Wall from (900, 390) to (1050, 450)" and pieces(tab).size == 4
+  for (x, y, out_x, out_y) in [
+    (904.0, 420.0, -8.0, 0.0), (1046.0, 420.0, 8.0, 0.0), (975.0, 394.0, 0.0, -8.0),
+    (975.0, 446.0, 0.0, 8.0),
+  ] {
+    expect is_wall(tab, x, y) and not is_wall(tab, x + out_x, y + out_y)
+  }
+}
+
+test "a 20th wall is accepted, and a 21st is refused" {
+  tab = open_hall(Plan { ..first_hall, walls: List.filled(19, block(630, 0, 690, 690)) })
+  use_tool(tab, "Wall", (900.0, 300.0), to: (930.0, 330.0))
+  expect message(tab) == "" and tab.has_text(css(".advice"), "20 of 20")
+  use_tool(tab, "Wall", (900.0, 400.0), to: (930.0, 430.0))
+  expect message(tab) == "A hall can't have more than 20 walls."
+    and saved_hall(tab).walls.size == 20
+}
+
+test "a wall may touch the box, and a refused or empty edit leaves the best time and nothing to undo" {
+  tab = open_hall(all_rug, best_tenths: 15)
+  use_tool(tab, "Wall", (480.0, 600.0), to: (540.0, 780.0))
+  expect message(tab) == "The sofa's box and a wall can't overlap."
+  use_tool(tab, "Move", (300.0, 600.0), to: (210.0, 600.0))
+  expect message(tab) == "The sofa's box has to be wholly in the room."
+  use_tool(tab, "Move", (300.0, 600.0), to: (310.0, 600.0))
+  expect message(tab) == "" and tab.is_disabled("Undo") and best_time(tab) == "Best time 1.5 s"
+
+  use_tool(tab, "Wall", (510.0, 600.0), to: (540.0, 780.0))
+  use_tool(tab, "Move", (300.0, 600.0), to: (240.0, 600.0))
+  expect pieces(tab)[1..3]
+    == ["Wall from (510, 600) to (540, 780)", "Sofa's box from (30, 510) to (450, 780)"]
+  expect best_time(tab) == "No best time yet" and is_drawn(tab, 70.0, 645.0)
+  for _ in 0..2 { tab.click("Undo") }
+  expect saved_hall(tab) == all_rug
+    and best_time(tab) == "Best time 1.5 s"
+    and not is_drawn(tab, 70.0, 645.0)
+}
+
+test "things go only where they fit, join the checklist, and are put back after a try" {
+  set_time_limit(2m)
+  tab = open_job("My hall")
+  for (tool, x, y, why) in [
+    ("Pumpkin", 900.0, 750.0, "The pumpkin has to be wholly in the room."),
+    ("Pumpkin", 900.0, 720.0, ""),
+    ("Bowling ball", 960.0, 720.0, "The bowling ball and the pumpkin can't overlap."),
+    ("Bowling ball", 990.0, 720.0, ""),
+    ("Cat", 720.0, 720.0, "The cat and a wall can't overlap."),
+    ("Kettlebell", 720.0, 720.0, ""),
+  ] {
+    use_tool(tab, tool, (x, y))
+    expect message(tab) == why
+  }
+
+  tab.click("Must be locked")
+  tab.click("Try it")
+  expect tab.texts(css(".job li")) == [
+    "Locked rigid", "All of the sofa on the rug", "Bowling ball", "Pumpkin", "Kettlebell",
+    "At least 450 beads inside", "Hands off",
+  ]
+
+  drag(tab, [(900.0, 720.0), (1200.0, 400.0)])
+  expect not is_drawn(tab, 900.0, 720.0)
+  tab.click("Build")
+  expect is_drawn(tab, 900.0, 720.0)
+  expect pieces(tab)[3..]
+    == ["Bowling ball at (990, 720)", "Pumpkin at (900, 720)", "Kettlebell at (720, 720)"]
+
+  use_tool(tab, "Remove", (900.0, 700.0))
+  use_tool(tab, "Remove", (660.0, 300.0))
+  use_tool(tab, "Rug", (1.0, 1.0), to: (1700.0, 900.0))
+  expect pieces(tab)[1..]
+    == ["Rug from (0, 0) to (1500, 780)", "Bowling ball at (990, 720)", "Kettlebell at (720, 720)"]
+  expect not is_drawn(tab, 900.0, 720.0) and not is_wall(tab, 660.0, 300.0)
+}
+
+test "a finger builds, a second can't take over, and a canceled one adds nothing" {
+  tab = open_with_touch()
+  tab.tap(role(:tab, "My hall"))
+  touch(tab, 1, 900.0, 390.0)
+  slide(tab, 1, 1050.0, 450.0)
+  tab.cancel_touch()
+  expect pieces(tab) == first_pieces and tab.is_disabled("Undo") and message(tab) == ""
+
+  touch(tab, 1, 900.0, 390.0)
+  touch(tab, 2, 1200.0, 100.0)
+  slide(tab, 1, 1050.0, 450.0)
+  slide(tab, 2, 1300.0, 200.0)
+  tab.finger_up(finger: 2)
+  expect pieces(tab) == first_pieces
+  tab.finger_up(finger: 1)
+  expect saved_hall(tab).walls[1..] == [block(900, 390, 1050, 450)]
+}
+
+test "Escape, leaving the window, or a change to the hall cancels a drag" {
+  tab = open_job("My hall")
+  point(tab, 900.0, 390.0)
+  tab.pointer_down()
+  point(tab, 1050.0, 450.0)
+  expect tab.texts(css(".position")) == ["Wall from (900, 390) to (1050, 450)"]
+  match each("escape", "hide", "switch") {
+    "escape" => tab.press("escape")
+    "hide" => {
+      tab.hide()
+      tab.show()
+    }
+    else => tab.press_in("Must be locked", "space")
+  }
+
+  tab.pointer_up()
+  expect pieces(tab) == first_pieces and message(tab) == ""
+}
