@@ -3,7 +3,7 @@ import widgets/tabs
 import ./clipboard { Checklist, JobTabs }
 import ./controls { Beads, Pump }
 import ./hall_bar { HallBar }
-import ./help { Hints, KeysButton, run_shortcut }
+import ./help { BuildingHints, Hints, KeysButton, run_shortcut }
 import ./play
 import ./settings { Settings }
 import ./speaker
@@ -34,7 +34,7 @@ view Page() {
         <Workbench/>
       }
       <footer>
-        <Hints/>
+        if play.is_building { <BuildingHints/> } else { <Hints/> }
         <div class="settings"><Settings/><KeysButton/></div>
       </footer>
       <aside>

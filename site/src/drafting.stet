@@ -1,9 +1,10 @@
-// Works the building tools from a mouse or a finger. Nothing changes until a drag ends.
+// Works the building tools from a mouse, a finger or the keyboard. Nothing changes until a drag
+// ends.
 import ./hall/edits { Edit, Refusal, Tool, edit_for, outcome_of }
 import ./hall/grid { Spot }
 import ./my_hall
 import ./play
-import ./pointing { Holder, place_of }
+import ./pointing { Holder, place_of, stride_of }
 import ./rules/vector { Vector }
 
 pub var tool = Tool.wall
@@ -60,7 +61,7 @@ pub fn press(event: PointerEvent) {
 }
 
 pub fn move(event: PointerEvent) {
-  if not is_ignored(event) { @pointer = place_of(event) }
+  if @holder != :keyboard and not is_ignored(event) { @pointer = place_of(event) }
 }
 
 pub fn lift(event: PointerEvent) {
@@ -75,6 +76,35 @@ pub fn interrupt(event: PointerEvent) {
 
 pub fn leave() {
   if @holder == :nobody { @pointer = none }
+}
+
+// The keyboard's cursor starts in the middle of the room.
+const first_cursor = Spot { x: 750, y: 390 }
+
+pub fn show_cursor() {
+  if @pointer is none { @pointer = first_cursor.point() }
+}
+
+pub fn press_key(event: KeyEvent) {
+  if event.key == "Escape" { return cancel() }
+  if event.alt or event.ctrl or event.meta or @holder is :device(_) { return }
+  place = (@cursor else first_cursor).point()
+  if stride_of(event.key) is some(stride) {
+    event.prevent_default()
+    @pointer = Spot.near(place + stride).point()
+  } else if event.key is " " | "Enter" {
+    event.prevent_default()
+    if event.repeat { return }
+    if @holder == :keyboard { return finish_drag() }
+    start_drag(:keyboard, place)
+
+    // Placing a thing and removing a piece take just one press.
+    if @tool is :thing(_) | :remove or @pending is none { finish_drag() }
+  }
+}
+
+pub fn lose_focus() {
+  if @holder == :keyboard { cancel() }
 }
 
 // Undo or another browser tab may change the hall in the middle of a drag.

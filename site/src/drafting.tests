@@ -1,4 +1,4 @@
-import test_tabs { BrowserTab, css, role, wait }
+import test_tabs { BrowserTab, css, open_tab, role }
 import ./hall/plan { Plan, all_rug, block, first_hall }
 import ./helpers {
   backdrop, best_time, drag, is_drawn, open_hall, open_job, open_with_touch, pieces, point,
@@ -134,4 +134,62 @@ test "Escape, leaving the window, or a change to the hall cancels a drag" {
 
   tab.pointer_up()
   expect pieces(tab) == first_pieces and message(tab) == ""
+}
+
+fn press_times(tab: BrowserTab, key: Str, times: Int) {
+  for _ in 0..times { tab.press(key) }
+}
+
+fn tab_to(tab: BrowserTab, target: Str, key: Str) {
+  for _ in 0..12 {
+    if not tab.is_focused(target) { tab.press(key) }
+  }
+
+  expect tab.is_focused(target)
+}
+
+// The tools are radio buttons, so the arrow keys go from one to the next.
+fn step_tools(tab: BrowserTab, steps: Int) {
+  tab_to(tab, css(".tools :checked"), "tab")
+  press_times(tab, "right", steps)
+  tab_to(tab, css("#room"), "shift+tab")
+}
+
+test "a wall is made, moved and removed, and a thing is placed, with the keyboard alone" {
+  set_time_limit(2m)
+  tab = open_tab("/")
+  tab.set_frame_rate(20)
+  tab.press_in(role(:tab, "Doorway"), "end")
+  tab_to(tab, css("#room"), "tab")
+  expect tab.texts(css(".position")) == ["(750, 390)"]
+  press_times(tab, "right", 5)
+  tab.press("space")
+  press_times(tab, "right", 5)
+  press_times(tab, "down", 2)
+  tab.press("enter")
+  expect saved_hall(tab).walls[1..] == [block(900, 390, 1050, 450)]
+
+  step_tools(tab, 2)
+  for key in ["space", "up", "left", "left", "space"] { tab.press(key) }
+  expect saved_hall(tab).walls[1..] == [block(840, 360, 990, 420)]
+
+  step_tools(tab, 1)
+  tab.press("space")
+  expect pieces(tab) == first_pieces
+
+  step_tools(tab, 2)
+  tab.press("space")
+  expect pieces(tab).last() == "Pumpkin at (990, 420)"
+}
+
+test "Escape or Tab cancels the keyboard's edit, and its cursor stays on the grid" {
+  tab = open_job("My hall")
+  tab.press_in(css("#room"), "space")
+  tab.press("right")
+  press_times(tab, "down", 15)
+  expect tab.texts(css(".position")) == ["Wall from (750, 390) to (780, 780)"]
+  tab.press(each("escape", "tab"))
+  tab.press_in(css("#room"), "space")
+  expect pieces(tab) == first_pieces
+  expect tab.texts(css(".position")) == ["From (780, 780) to (780, 780)"]
 }

@@ -42,6 +42,18 @@ pub view Hints() {
   </ul>
 }
 
+pub view BuildingHints() {
+  <ul class="hints">
+    <li class="turn-sideways"><b>"Turn your phone"</b>" sideways for a bigger picture."</li>
+    <li><b>"Choose a tool"</b>", and use it on the picture. Escape cancels a drag."</li>
+    <li>
+      <b>"Without a mouse"</b>
+      ", Tab to the picture. The arrows move, and Space starts or ends an edit."
+    </li>
+    <li><b>"Try it yourself"</b>", since nothing checks that a hall can be finished."</li>
+  </ul>
+}
+
 pub view KeysButton() {
   var is_open = false
 

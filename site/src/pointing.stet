@@ -49,7 +49,7 @@ pub fn leave() {
   if @holder == :nobody { @pointer = none }
 }
 
-table stride_of(key: Str) -> Vector? {
+pub table stride_of(key: Str) -> Vector? {
   "ArrowLeft"  => at(-key_stride, 0.0)
   "ArrowRight" => at(key_stride, 0.0)
   "ArrowUp"    => at(0.0, -key_stride)

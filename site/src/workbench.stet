@@ -46,14 +46,16 @@ pub view Workbench() {
       class="building"
       role="application"
       tabindex="0"
-      aria-label="Your hall"
+      aria-label="Your hall. The arrow keys move a cursor, Space starts or ends an edit, and Escape cancels it."
       on.pointerdown={drafting.press(event)}
       on.pointermove={drafting.move(event)}
       on.pointerup={drafting.lift(event)}
       on.pointercancel={drafting.interrupt(event)}
       on.pointerleave={drafting.leave()}
       on.contextmenu={event.prevent_default()}
-      on.keydown.escape={drafting.cancel()}
+      on.keydown={drafting.press_key(event)}
+      on.keyup.tab={drafting.show_cursor()}
+      on.blur={drafting.lose_focus()}
     >
       <canvas class="house" width={canvas_width} height={canvas_height}></canvas>
       <canvas class="moving" width={canvas_width} height={canvas_height}></canvas>
