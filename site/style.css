@@ -164,9 +164,10 @@ aside section > button { min-height: 2.5rem; font-weight: 600 }
 .tools { display: grid; grid-template-columns: repeat(4, 1fr); gap: 0.3rem }
 .tools label {
   position: relative;
-  display: grid;
-  place-items: center;
-  align-content: center;
+  display: flex;
+  flex-direction: column;
+  align-items: center;
+  justify-content: center;
   gap: 0.15rem;
   min-height: 3.3rem;
   border-radius: var(--radius);
@@ -235,4 +236,5 @@ aside section > button { min-height: 2.5rem; font-weight: 600 }
   aside section { gap: 0.3rem; padding: 0.45rem 0.6rem }
   .job { order: 1 }
   .dial { width: 2.3rem }
+  .tools label { min-height: 2.8rem; font-size: 0.65rem }
 }

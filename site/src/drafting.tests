@@ -1,7 +1,7 @@
 import test_tabs { BrowserTab, css, open_tab, role }
 import ./hall/plan { Plan, all_rug, block, first_hall }
 import ./helpers {
-  backdrop, best_time, drag, is_drawn, open_hall, open_job, open_with_touch, pieces, point,
+  backdrop, best_time, color, drag, is_drawn, open_hall, open_job, open_with_touch, pieces, point,
   reload_to_build, saved_hall, slide, touch, use_tool,
 }
 
@@ -192,4 +192,54 @@ test "Escape or Tab cancels the keyboard's edit, and its cursor stays on the gri
   tab.press_in(css("#room"), "space")
   expect pieces(tab) == first_pieces
   expect tab.texts(css(".position")) == ["From (780, 780) to (780, 780)"]
+}
+
+fn is_red(tab: BrowserTab, x: F64, y: F64) -> Bool {
+  found = color(tab, x, y)
+  (found.r, found.g, found.b) == (210, 31, 31)
+}
+
+test "the picture previews an edit, in red if it would be refused, until it's canceled" {
+  tab = open_job("My hall")
+  point(tab, 600.0, 300.0)
+  tab.pointer_down()
+  point(tab, 425.0, 485.0)
+  expect color(tab, 495.0, 405.0).a > 150 and color(tab, 405.0, 405.0).a < 50
+  expect is_drawn(tab, 420.0, 405.0) and not is_red(tab, 420.0, 405.0)
+  point(tab, 425.0, 545.0)
+  expect is_red(tab, 420.0, 405.0) and not is_wall(tab, 495.0, 405.0)
+  tab.press("escape")
+  tab.pointer_up()
+  expect color(tab, 495.0, 405.0).a < 50
+
+  tab.click(role(:radio, "Cat"))
+  point(tab, 900.0, 300.0)
+  expect color(tab, 915.0, 285.0).a > 150 and not is_red(tab, 946.0, 300.0)
+  point(tab, 720.0, 300.0)
+  expect color(tab, 915.0, 285.0).a < 50 and is_red(tab, 766.0, 300.0)
+
+  tab.click(role(:radio, "Remove"))
+  point(tab, 660.0, 100.0)
+  expect is_red(tab, 660.0, 345.0) and pieces(tab) == first_pieces
+}
+
+// A wall's edge is drawn in ink, which is darker than its bricks and their mortar.
+test "walls that meet or overlap have no edge between them, and the rug is marked all round" {
+  walls = [
+    block(840, 300, 930, 390), block(930, 300, 1020, 390), block(990, 330, 1080, 450),
+    block(1080, 450, 1110, 480),
+  ]
+  tab = open_hall(Plan { ..first_hall, walls, rug: block(540, 420, 780, 600) })
+  expect backdrop(tab, 930.0, 303.0).0 < 65 and backdrop(tab, 843.0, 345.0).0 < 65
+  for x in 852..=1068 by 3 { expect 80 < backdrop(tab, F64(x), 360.0).0 < 120 }
+  for along in -12..=12 by 2 { expect is_wall(tab, 1080.0 + F64(along), 450.0 + F64(along)) }
+
+  tab.click("Try it")
+  for (x, y, across, down) in [
+    (570, 420, 1, 0), (570, 600, 1, 0), (540, 450, 0, 1), (780, 450, 0, 1),
+  ] {
+    expect 12.any_below(
+      i => backdrop(tab, F64(x + 2 * i * across), F64(y + 2 * i * down)) == (27, 112, 137)
+    )
+  }
 }

@@ -6,7 +6,7 @@ import ./hall/pieces { pieces_of }
 import ./hall/plan { Hall }
 import ./hall/words { edit_words, piece_words, spot_words }
 import ./my_hall
-import ./picture/blueprint { draw_blueprint }
+import ./picture/blueprint { draw_blueprint, draw_cursor, draw_preview }
 import ./picture/house { draw_house }
 import ./picture/strokes { Pen }
 import ./settings
@@ -34,10 +34,13 @@ pub view Workbench() {
   }
 
   task paint_pieces {
-    restart on @scene, settings.is_cut_away
+    restart on @scene, settings.is_cut_away, drafting.pending, drafting.cursor
 
     pen = pen_at("#room .moving") else return
-    draw_blueprint(pen, my_hall.hall, @scene else return, settings.is_cut_away)
+    opening = @scene else return
+    draw_blueprint(pen, my_hall.hall, opening, settings.is_cut_away)
+    if drafting.pending is some(change) { draw_preview(pen, my_hall.hall, opening, change) }
+    if drafting.cursor is some(spot) { draw_cursor(pen, spot) }
   }
 
   <div class="stage">

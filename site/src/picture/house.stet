@@ -45,7 +45,7 @@ pub fn draw_house(pen: Pen, assignment: Assignment) {
 }
 
 // All the edges are drawn before any of the bricks, so walls that overlap look like one.
-fn draw_brickwork(pen: Pen, fixtures: [Fixture]) {
+pub fn draw_brickwork(pen: Pen, fixtures: [Fixture]) {
   pen.save()
   pen.begin_path()
   for it in fixtures { add_box(pen, it.wall.area, it.wall.rounding) }

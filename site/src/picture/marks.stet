@@ -8,7 +8,7 @@ import ./strokes {
   Pen, add_box, add_circle, add_line, draw_dots, fill_box, fill_with, ink, stroke_with, write,
 }
 
-const chalk = "#1b7089"
+pub const chalk = "#1b7089"
 
 pub fn draw_marks(pen: Pen, job: Job) {
   for item in job.checklist() {
@@ -63,11 +63,15 @@ fn draw_rug(pen: Pen, place: Area) {
   draw_pile(pen, place)
 }
 
+pub fn part_in_room(place: Area) -> Area {
+  from = whole_room.nearest_to(at(place.left, place.top))
+  to = whole_room.nearest_to(at(place.right, place.bottom))
+  area(from.x, from.y, to.x, to.y)
+}
+
 // A hall's rug can be any size and anywhere, so all four of its sides are marked.
 pub fn draw_hall_rug(pen: Pen, rug: Area) {
-  from = whole_room.nearest_to(at(rug.left, rug.top))
-  to = whole_room.nearest_to(at(rug.right, rug.bottom))
-  zone = area(from.x, from.y, to.x, to.y)
+  zone = part_in_room(rug)
   draw_glow(pen, zone)
   draw_dashed_box(pen, zone, chalk)
   if zone.width() >= 260.0 and zone.height() >= 60.0 {
