@@ -24,7 +24,7 @@ fn is_solid(blocks: [Block], column: Int, row: Int) -> Bool {
 pub fn joined(blocks: [Block]) -> List<Wall> {
   solid =
     List.filled_by(rows, row => List.filled_by(columns, column => is_solid(blocks, column, row)))
-  (cores(solid) + corner_plugs(solid)).map(core => Wall { area: core.grown_by(rounding), rounding })
+  (cores(solid) + necks(solid)).map(core => Wall { area: core.grown_by(rounding), rounding })
 }
 
 // Each row has a core along its middle, and another joins it to the next row where both are solid.
@@ -62,14 +62,17 @@ fn add_runs(edit found: List<Area>, cells: [Bool], top: F64, bottom: F64) {
   }
 }
 
-// Where two walls meet only at their corners, a disc closes the gap that the rounding would leave.
-fn corner_plugs(solid: [List<Bool>]) -> List<Area> {
+// Where two walls meet only at their corners, a neck of three discs closes the gap that the
+// rounding would leave.
+fn necks(solid: [List<Bool>]) -> List<Area> {
   var found = List<Area>()
   for row in 1..rows {
     (above, below) = (solid[row - 1], solid[row])
     for i in 1..columns {
-      if above[i - 1] == below[i] and above[i] == below[i - 1] and above[i] != below[i] {
-        found.push(area(edge(i), edge(row), edge(i), edge(row)))
+      if above[i - 1] != below[i] or above[i] != below[i - 1] or above[i] == below[i] { continue }
+      for down in [-rounding / 2.0, 0.0, rounding / 2.0] {
+        (x, y) = (edge(i) + if below[i] { down } else { -down }, edge(row) + down)
+        found.push(area(x, y, x, y))
       }
     }
   }

@@ -69,9 +69,9 @@ test "joining adds no wall but at corners that meet, and never stacks walls up" 
     point = at(280.0 + rng.float() * 400.0, 280.0 + rng.float() * 400.0)
     if distance_from(blocks, point) == 0.0 { continue }
     if is_in(walls, point) {
-      corner = grid.Spot.near(point).point()
-      expect corner.distance_to(point) <= 12.0
-      expect blocks.count(it => it.area().has(corner)) >= 2
+      // A neck runs 16.4 along each wall from the corner that they share, and stands 8.5 proud.
+      expect distance_from(blocks, point) <= 8.5
+      expect blocks.count(it => distance_from([it], point) <= 16.4) >= 2
     } else {
       // A bead that's squashed hard against a wall is still pushed by only a few strips.
       expect walls.count(it => it.distance_to(point) < 3.0) <= 4
