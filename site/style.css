@@ -159,7 +159,8 @@ aside section > button { min-height: 2.5rem; font-weight: 600 }
 .hall-bar { grid-template-columns: 1fr auto; align-items: center }
 .hall-bar .segmented { display: grid; grid-template-columns: 1fr 1fr }
 .hall-bar > p { grid-column: 1 / -1 }
-.times { display: flex; justify-content: space-between; font-variant-numeric: tabular-nums }
+.address { font-family: monospace; overflow-wrap: anywhere; user-select: all }
+.times { display: flex; align-items: center; justify-content: space-between; font-variant-numeric: tabular-nums }
 
 .tools { display: grid; grid-template-columns: repeat(4, 1fr); gap: 0.3rem }
 .tools label {
@@ -236,5 +237,7 @@ aside section > button { min-height: 2.5rem; font-weight: 600 }
   aside section { gap: 0.3rem; padding: 0.45rem 0.6rem }
   .job { order: 1 }
   .dial { width: 2.3rem }
+  .hall-bar svg { display: none }
+  .hall-bar button { padding-inline: 0.45rem }
   .tools label { min-height: 2.8rem; font-size: 0.65rem }
 }

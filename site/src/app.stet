@@ -1,17 +1,21 @@
 import site
 import widgets/tabs
+import widgets/toasts
 import ./clipboard { Checklist, JobTabs }
 import ./controls { Beads, Pump }
 import ./hall_bar { HallBar }
 import ./help { BuildingHints, Hints, KeysButton, run_shortcut }
 import ./play
 import ./settings { Settings }
+import ./sharing { BrowserCopier, Copier }
 import ./speaker
 import ./stage { Stage }
 import ./toolbox { Toolbox }
 import ./workbench { Workbench }
 
 const config = site.Config { base: "./", wasm: ["site/src/engine"] }
+
+with Copier = BrowserCopier {}
 
 view Page() {
   <main
@@ -46,5 +50,6 @@ view Page() {
         }
       </aside>
     </tabs.Panel>
+    <toasts.ToastList/>
   </main>
 }

@@ -42,10 +42,12 @@ pub view JobTabs() {
   </tabs.Tabs>
 }
 
+live title: Text = play.job?.title else if play.is_visiting { "A friend's hall" } else { "My hall" }
+
 pub view Checklist(items: [Item]) {
   <section class="job" aria-label="The job">
     <header>
-      <h2>{play.job?.title else "My hall"}</h2>
+      <h2>{@title}</h2>
       <button class="ghost small" on.click={play.restart()}>
         <Icon name={icons.rotate_ccw}/>"Restart"
       </button>

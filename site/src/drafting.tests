@@ -232,7 +232,9 @@ test "walls that meet or overlap have no edge between them, and the rug is marke
   tab = open_hall(Plan { ..first_hall, walls, rug: block(540, 420, 780, 600) })
   expect backdrop(tab, 930.0, 303.0).0 < 65 and backdrop(tab, 843.0, 345.0).0 < 65
   for x in 852..=1068 by 3 { expect 80 < backdrop(tab, F64(x), 360.0).0 < 120 }
-  for along in -12..=12 by 2 { expect 80 < backdrop(tab, 1080.0 + F64(along), 450.0 + F64(along)).0 < 120 }
+  for along in -12..=12 by 2 {
+    expect 80 < backdrop(tab, 1080.0 + F64(along), 450.0 + F64(along)).0 < 120
+  }
 
   tab.click("Try it")
   for (x, y, across, down) in [

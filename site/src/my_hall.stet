@@ -3,6 +3,7 @@ import storage
 import extra/undo
 import ./hall/kept { Kept }
 import ./hall/plan { Hall, first_hall }
+import ./play
 
 const most_undone = 50
 
@@ -41,7 +42,12 @@ fn save(next: Kept) {
   @kept.set(next)
 }
 
-pub fn record_time(tried: Hall, tenths: Size) { @kept.change(it => it.record_time(tried, tenths)) }
+pub fn record_time(tried: Hall, tenths: Size) {
+  // A visit to a friend's hall can't set it, even if that's just like this one.
+  proved require play.mode is :trying(_)
+
+  @kept.change(it => it.record_time(tried, tenths))
+}
 
 // Undo mustn't erase what was built in another browser tab.
 fn follow_other_tab() {

@@ -1,5 +1,6 @@
 // Runs the engine in step with the screen, and carries the player's orders to it.
 import json { Json }
+import router
 import storage
 import ./engine { Gauges, Scene }
 import ./game/assignments { Assignment }
@@ -13,7 +14,7 @@ import ./rules/vector { Vector }
 // A slow screen plays in slow motion rather than falling ever further behind.
 const most_ticks_a_frame = 4
 
-pub type Mode = job(Job) | building | trying(Hall)
+pub type Mode = job(Job) | building | trying(Hall) | visiting(Hall)
 
 pub var mode = Mode.job(:doorway)
 pub var gauges = Gauges {}
@@ -22,11 +23,12 @@ var orders: List<Order> = []
 // This is none in a hall.
 pub live job: Job? = if @mode is :job(it) { it } else { none }
 pub live is_building = @mode is :building
+pub live is_visiting = @mode is :visiting(_)
 
 pub live assignment: Assignment? = match @mode {
   :job(it) => Assignment.job(it)
   :building => none
-  :trying(hall) => Assignment.hall(hall)
+  :trying(hall) | :visiting(hall) => Assignment.hall(hall)
 }
 
 // This changes whenever a job is begun, even if it's the same job again.
@@ -45,15 +47,24 @@ pub fn begin(chosen: Mode) {
   @gauges = Gauges {}
   @orders = []
   @attempt_number += 1
+  if not @is_visiting { drop_link() }
 }
 
-pub fn try_hall() { begin(:trying(my_hall.hall)) }
+// Takes a link out of the address, so that a reload doesn't open it again.
+fn drop_link() {
+  (address, link) = router.url.cut('#')
+  if link is not none and Href.on_this_site(address) is some(plain) { router.replace(plain) }
+}
+
+pub fn try_hall() {
+  begin(if @is_visiting { @mode } else { :trying(my_hall.hall) })
+}
 
 pub fn restart() {
   match @mode {
     :job(_) => begin(@mode)
     :building => {}
-    :trying(_) => try_hall()
+    :trying(_) | :visiting(_) => try_hall()
   }
 }
 
@@ -95,6 +106,6 @@ fn record_finished(tenths: Size) {
     :job(done) =>
       @progress.change(it => if not it.finished.has(done.name) { it.finished.push(done.name) })
     :trying(hall) => my_hall.record_time(hall, tenths)
-    :building => {}
+    :building | :visiting(_) => {}
   }
 }
