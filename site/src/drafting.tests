@@ -1,3 +1,4 @@
+import random
 import test_tabs { BrowserTab, css, open_tab, role }
 import ./hall/plan { Plan, all_rug, block, first_hall }
 import ./helpers {
@@ -244,4 +245,40 @@ test "walls that meet or overlap have no edge between them, and the rug is marke
       i => backdrop(tab, F64(x + 2 * i * across), F64(y + 2 * i * down)) == (27, 112, 137)
     )
   }
+}
+
+test "random drags with every tool can all be undone, one at a time" {
+  set_time_limit(3m)
+  var rng = random.new(each(0..2))
+  tab = open_job("My hall")
+  tools = ["Wall", "Wall", "Rug", "Move", "Move", "Remove", "Pumpkin", "Cat"]
+  var seen: List<List<Text>> = [first_pieces]
+  for _ in 0..30 {
+    (x, y) = (10.0 + rng.float() * 1480.0, 10.0 + rng.float() * 820.0)
+    slip = if rng.chance(0.3) { 0.0 } else { 600.0 }
+
+    // A drag may leave the picture, but a test can't point outside the window.
+    to = (max(x + (rng.float() - 0.5) * slip, -20.0), max(y + (rng.float() - 0.5) * slip, -80.0))
+    use_tool(tab, tools[rng.below(tools.size)], (x, y), to: to)
+    now = pieces(tab)
+    if seen.last() == now { continue }
+    expect message(tab) == ""
+    seen.push(now)
+  }
+
+  expect seen.size > 10
+  for earlier in reverse seen[..seen.size - 1] {
+    tab.click("Undo")
+    expect pieces(tab) == earlier
+  }
+
+  expect tab.is_disabled("Undo") and saved_hall(tab) == first_hall
+}
+
+test "random clicks and keys don't break Build" {
+  set_time_limit(2m)
+  tab = open_job("My hall")
+  tab.run_random_steps(60)
+  reload_to_build(tab)
+  expect message(tab) == "" and pieces(tab).size >= 2
 }
