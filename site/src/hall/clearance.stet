@@ -109,7 +109,6 @@ pub proof fn things_share_no_point(hall: Hall, thing: Thing, other: Thing, x: In
 
   first = hall.things.spot_of(thing) else return
   second = hall.things.spot_of(other) else return
-  prove has_room_for(hall, thing)
   triangle_inequality(
     x - first.x,
     y - first.y,
