@@ -278,3 +278,159 @@ test "a hall's thing counts when it rides on the sofa, and not on a wall" {
   attempt.drag([at(900.0, 254.0), at(600.0, 200.0), at(300.0, 400.0)])
   expect attempt.ends_done()
 }
+
+// Takes back the last grab, and expects the room of `before`, with the same future.
+fn Attempt.expect_back_to(edit self, before: Attempt) {
+  expect @can_take_back()
+  @obey(:take_back)
+  expect not @can_take_back() and @room.palm() is none
+  var untouched = copy before
+  for _ in 0..20 {
+    expect @room.bag.cover == untouched.room.bag.cover
+    expect @room.bag.beads == untouched.room.bag.beads
+    expect @room.placed() == untouched.room.placed()
+    expect (@room.air, @room.zip) == (untouched.room.air, untouched.room.zip)
+    @tick()
+    untouched.tick()
+  }
+}
+
+fn Attempt.expect_no_take_back(edit self) {
+  before = copy self
+  @obey(:take_back)
+  expect not before.can_take_back() and self == before
+}
+
+test "a drag into the doorway is taken back, once, whether or not it has ended" {
+  var attempt = begin(:doorway)
+  attempt.wait(0.5)
+  attempt.expect_no_take_back()
+  before = copy attempt
+  path = [at(400.0, 700.0), at(900.0, 700.0)]
+  if each(false, true) { attempt.drag(path) } else { attempt.hold_along(path) }
+  expect attempt.tip(1.0, 0.0).x > 700.0
+  attempt.expect_back_to(before)
+  expect attempt.room.bag.inside_count() == 500
+  attempt.expect_no_take_back()
+}
+
+test "taking back the cat leaves the ball in its hollow, and she can be taken back again" {
+  set_time_limit(2m)
+  var attempt = begin(:free_play)
+  attempt.drag([at(250.0, 264.0), at(500.0, 200.0)])
+  attempt.wait(1.0)
+  for _ in 0..2 {
+    before = copy attempt
+    attempt.drag([at(1380.0, 254.0), at(650.0, 200.0)])
+    expect attempt.room.placed()[3].position.y > 500.0
+    attempt.expect_back_to(before)
+    attempt.expect_no_take_back()
+    expect attempt.room.placed()[3].position.distance_to(at(1380.0, 254.0)) < 1.0
+    expect attempt.room.placed()[0].position.y > 600.0
+  }
+}
+
+test "what was falling falls on, and a pump that was halfway goes on from there" {
+  var attempt = begin(:free_play)
+  attempt.obey(:toggle_pump)
+  attempt.hold_along([at(250.0, 264.0), at(500.0, 100.0)])
+  attempt.obey(:toggle_pump)
+  attempt.obey(:let_go)
+  attempt.wait(0.5)
+  before = copy attempt
+  attempt.drag([at(900.0, 100.0), at(560.0, 700.0)])
+  attempt.pump()
+  attempt.expect_back_to(before)
+  expect attempt.room.placed()[0].position.y > before.room.placed()[0].position.y + 100.0
+  expect 0.0 < attempt.room.air.vacuum < before.room.air.vacuum
+}
+
+test "a grab that follows another with no tick between is taken back by itself" {
+  var attempt = begin(:cargo)
+  attempt.hold_along([at(750.0, 450.0), at(750.0, 730.0)])
+  attempt.obey(:let_go)
+  before = copy attempt
+  attempt.hold_along([at(900.0, 720.0), at(900.0, 300.0)])
+  attempt.expect_back_to(before)
+}
+
+test "taking back leaves the clock running, and a job that's done stays done" {
+  var attempt = Attempt(:hall(all_rug))
+  attempt.wait(1.0)
+  attempt.obey(:press(at(1100.0, 300.0)))
+  attempt.wait(2.0)
+  attempt.obey(:take_back)
+  expect attempt.tenths() == 30
+  for _ in 0..89 { attempt.tick() }
+  expect not attempt.is_done()
+  attempt.tick()
+  expect attempt.is_done() and attempt.tenths() == 45
+
+  before = copy attempt
+  attempt.drag([at(300.0, 720.0), at(300.0, 300.0)])
+  attempt.expect_back_to(before)
+  expect attempt.is_done() and attempt.tenths() == 45 and attempt.met == [true, true, true]
+}
+
+test "taking back starts the second and a half afresh, and can't undo it once it's over" {
+  var attempt = Attempt(:hall(all_rug))
+  attempt.obey(:press(at(1100.0, 300.0)))
+  attempt.obey(:let_go)
+  ticks = each(89, 90)
+  for _ in 0..ticks { attempt.tick() }
+  attempt.obey(:take_back)
+  expect attempt.is_done() == (ticks == 90)
+  attempt.wait(2.0)
+  expect attempt.is_done() and attempt.ticks_taken == if ticks == 90 { 90 } else { 89 + 90 }
+}
+
+test "spilled beads that a fist has scattered go back to their places" {
+  var attempt = begin(:free_play)
+  attempt.obey(:toggle_zipper)
+  attempt.wait(1.0)
+  attempt.obey(:toggle_zipper)
+  attempt.wait(3.0)
+  before = copy attempt
+  attempt.drag([at(1000.0, 600.0), at(1000.0, 770.0), at(850.0, 770.0)])
+  expect before.room.bag.beads.size.any_below(i => {
+    bead = before.room.bag.beads[i]
+    not bead.is_inside and bead.position.distance_to(attempt.room.bag.beads[i].position) > 50.0
+  })
+
+  attempt.expect_back_to(before)
+  expect attempt.room.bag.spilled_count() == before.room.bag.spilled_count()
+}
+
+test "a spill can't be taken back, whether the zipper is open or shut again" {
+  var attempt = begin(:free_play)
+  orders: [Order] = [:press(at(900.0, 100.0)), :toggle_zipper]
+  for order in if each(false, true) { orders } else { orders.reversed() } { attempt.obey(order) }
+  expect attempt.can_take_back()
+  attempt.wait(1.0)
+  expect attempt.room.bag.spilled_count() > 0
+  attempt.expect_no_take_back()
+
+  attempt.obey(:toggle_zipper)
+  attempt.wait(1.0)
+  attempt.expect_no_take_back()
+}
+
+// An empty cover has nothing to spill.
+test "with no bead in or out, a grab is taken back unless that would open the zipper" {
+  set_time_limit(2m)
+  var attempt = begin(:cargo, 0)
+  states = ["open", "closing", "shut"]
+  (then, now) = (each(0..3), each(0..3))
+  attempt.set_zipper(states[then])
+  before = copy attempt
+  attempt.obey(:press(at(900.0, 100.0)))
+  attempt.set_zipper(states[now])
+  expect attempt.room.bag.inside_count() == 0
+  if now <= then { attempt.expect_back_to(before) } else { attempt.expect_no_take_back() }
+}
+
+fn Attempt.set_zipper(edit self, state: Str) {
+  if @room.zip.is_closing { @obey(:toggle_zipper) }
+  if state != "open" { @obey(:toggle_zipper) }
+  @wait(if state == "shut" { 0.7 } else { 0.2 })
+}

@@ -138,6 +138,26 @@ pub fn World.set_zipped(edit self, is_zipped: Bool) {
   }
 }
 
+// Going back mustn't reopen a zipper that's only closing, either.
+pub fn World.can_return_to(self, earlier: World) -> Bool {
+  @bag.can_return_to(earlier.bag) and (earlier.zip.is_closing or not @zip.is_closing)
+}
+
+pub fn World.return_to(edit self, earlier: World) {
+  proved require @can_return_to(earlier)
+
+  claim @is_just_like(earlier)
+
+  var bag = copy @bag
+  bag.return_to(earlier.bag)
+  self = World { ..earlier, bag }
+}
+
+// Everything is the same, down to each body's speed and each contact's grip.
+pub spec fn World.is_just_like(self, other: World) -> Bool {
+  @bag.is_just_like(other.bag) and identical(self, World { ..other, bag: @bag })
+}
+
 pub fn World.tick(edit self) {
   // Only the player opens the zipper, and no bead gets in or out while it's shut.
   claim if old @zip.is_shut() { @zip.is_shut() }

@@ -117,6 +117,28 @@ pub fn Bag.move_to(edit self, cover: [Vector], beads: [Vector]) -> Bool {
   true
 }
 
+// Going back is a jump, and not a way through the mouth, so no bead may change sides by it. Nor may
+// it unzip the bag.
+pub fn Bag.can_return_to(self, earlier: Bag) -> Bool {
+  (earlier.is_zipped or not @is_zipped)
+    and earlier.beads.size == @beads.size
+    and @beads.size.all_below(i => earlier.beads[i].is_inside == @beads[i].is_inside)
+}
+
+// A bag that has been opened since then still remembers that.
+pub fn Bag.return_to(edit self, earlier: Bag) {
+  proved require @can_return_to(earlier)
+
+  claim @is_just_like(earlier) and @was_ever_opened == old @was_ever_opened
+
+  self = Bag { ..earlier, was_ever_opened: @was_ever_opened }
+}
+
+pub spec fn Bag.is_just_like(self, other: Bag) -> Bool {
+  identical((@cover, @beads), (other.cover, other.beads))
+    and (@starting_count, @mouth, @is_zipped) == (other.starting_count, other.mouth, other.is_zipped)
+}
+
 // Where the links and beads now are that would break a rule if they made this move.
 pub fn Bag.trouble_spots(self, cover: [Vector], beads: [Vector]) -> List<Vector> {
   require cover.size == @cover.size, beads.size == @beads.size
