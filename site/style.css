@@ -135,10 +135,12 @@ aside section > button { min-height: 2.5rem; font-weight: 600 }
 
 .job header {
   display: flex;
+  flex-wrap: wrap;
   align-items: center;
   justify-content: space-between;
   margin-right: -0.4rem;
 }
+.retries { display: flex; margin-left: -0.6rem }
 .job h2 { font: 700 1.1rem var(--font-heading) }
 .job ul { display: grid; gap: 0.3rem; margin: 0; padding: 0; list-style: none }
 .job li { display: flex; align-items: center; gap: 0.5rem; font-weight: 500 }

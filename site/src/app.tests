@@ -194,7 +194,7 @@ test "no other control or key opens the zipper" {
     wait(200ms)
   }
 
-  for key in ["space", "up", "p", "x", "m", "ctrl+z", "p", "enter"] {
+  for key in ["space", "up", "p", "x", "m", "ctrl+z", "p", "enter", "b"] {
     tab.press_in(css("#room"), key)
     wait(200ms)
   }
@@ -238,7 +238,7 @@ test "an upright phone shows the picture and both buttons without scrolling, in 
 test "the list of keys opens and closes" {
   tab = open_tab("/")
   tab.click("Keys")
-  expect tab.is_visible("Pump, or open the valve")
+  expect tab.is_visible("Pump, or open the valve") and tab.is_visible("Take back the last grab")
   tab.press("escape")
   expect not tab.is_visible("Pump, or open the valve")
 }

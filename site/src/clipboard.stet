@@ -3,6 +3,7 @@ import icons { Icon }
 import widgets/tabs
 import ./game/jobs { Item, Job }
 import ./play
+import ./tap_button { TapButton }
 
 // Free play is last, and has nothing to finish.
 live jobs_left = Job.all.filter(job => job != :free_play and not play.is_finished(job))
@@ -48,9 +49,18 @@ pub view Checklist(items: [Item]) {
   <section class="job" aria-label="The job">
     <header>
       <h2>{@title}</h2>
-      <button class="ghost small" on.click={play.restart()}>
-        <Icon name={icons.rotate_ccw}/>"Restart"
-      </button>
+      <div class="retries">
+        <TapButton
+          class="ghost small"
+          disabled={not play.gauges.can_take_back}
+          on.press={play.give(:take_back)}
+        >
+          <Icon name={icons.undo_2}/>"Take back"
+        </TapButton>
+        <button class="ghost small" on.click={play.restart()}>
+          <Icon name={icons.rotate_ccw}/>"Restart"
+        </button>
+      </div>
     </header>
     if play.job is some(job) { <p>{job.advice()}</p> }
     if not items.is_empty() {

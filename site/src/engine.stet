@@ -40,6 +40,7 @@ pub data Gauges {
   percent_held: Int = 0,
   is_done: Bool = false,
   tenths: Size = 0,
+  can_take_back: Bool = false,
 } where inside + spilled == bead_count
 
 export fn start(assignment: Assignment) -> Engine {
@@ -95,5 +96,6 @@ fn gauges_of(current: Attempt) -> Gauges {
     percent_held: 100 * current.ticks_held / ticks_to_hold,
     is_done: current.is_done(),
     tenths: current.tenths(),
+    can_take_back: current.can_take_back(),
   }
 }

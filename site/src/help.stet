@@ -6,13 +6,14 @@ import ./controls
 import ./play
 import ./settings
 
-type Shortcut = pump | zipper | cut_away | sound | restart
+type Shortcut = pump | zipper | cut_away | sound | take_back | restart
 
 const commands: List<Command<Shortcut>> = [
   Command { id: :pump, label: "Pump, or open the valve", keys: "p" },
   Command { id: :zipper, label: "Open or close the zipper", keys: "z" },
   Command { id: :cut_away, label: "See inside, or don't", keys: "x" },
   Command { id: :sound, label: "Turn the sound on or off", keys: "m" },
+  Command { id: :take_back, label: "Take back the last grab", keys: "b" },
   Command { id: :restart, label: "Restart the job", keys: "r" },
 ]
 
@@ -26,6 +27,7 @@ pub fn run_shortcut(event: KeyEvent) {
     :zipper => play.toggle_zipper()
     :cut_away => settings.toggle_cut_away()
     :sound => settings.toggle_sound()
+    :take_back => play.give(:take_back)
     :restart => play.restart()
   }
 }

@@ -1,4 +1,5 @@
 // Works the hand from a mouse, a finger or the keyboard.
+import ./engine { Scene }
 import ./game/rooms { whole_room, width }
 import ./play
 import ./rules/vector { Vector, at }
@@ -16,16 +17,20 @@ pub fn place_of(event: PointerEvent) -> Vector { at(event.x, event.y) * (width /
 
 fn is_ignored(event: PointerEvent) -> Bool { @holder is :device(id) and id != event.id }
 
-fn close_hand(closer: Holder, place: Vector) {
-  let_go()
-  @holder = closer
+fn hand_over(taker: Holder, place: Vector) {
+  @holder = taker
   @has_pressed = true
-  point_at(place)
+  @pointer = place
+}
+
+// Nobody holds a hand that the room has opened, as it does when a grab is taken back.
+pub fn follow(scene: Scene) {
+  if scene.palm is none { @holder = :nobody }
 }
 
 fn point_at(place: Vector) {
   @pointer = place
-  if @holder != :nobody { play.give(:press(place)) }
+  if @holder != :nobody { play.give(:drag(place)) }
 }
 
 fn let_go() {
@@ -34,7 +39,10 @@ fn let_go() {
 }
 
 pub fn press(event: PointerEvent) {
-  if event.button == 0 and not is_ignored(event) { close_hand(:device(event.id), place_of(event)) }
+  if event.button != 0 or is_ignored(event) { return }
+  let_go()
+  hand_over(:device(event.id), place_of(event))
+  play.give(:press(place_of(event)))
 }
 
 pub fn move(event: PointerEvent) {
@@ -68,7 +76,8 @@ pub fn press_key(event: KeyEvent) {
   } else if event.key is " " | "Enter" {
     event.prevent_default()
     if event.repeat { return }
-    if @holder == :nobody { close_hand(:keyboard, place) } else { let_go() }
+    hand_over(:keyboard, place)
+    play.give(:toggle_hand(place))
   }
 }
 

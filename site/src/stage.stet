@@ -32,6 +32,7 @@ fn animate(canvas: HTMLCanvasElement) {
   await play.run(
     () => pointing.pointer,
     scene => {
+      pointing.follow(scene)
       draw(pen, scene)
       speaker.follow(scene)
     },

@@ -10,7 +10,15 @@ import ./rooms { bead_count }
 pub const ticks_to_hold = ticks_a_second * 3 / 2
 
 // An order to toggle doesn't say which way, since what the page last saw may be out of date.
-pub type Order = press(Vector) | let_go | toggle_pump | toggle_zipper | take_back
+// For the same reason there's `drag`, which is like `press`, but never closes the hand.
+pub type Order =
+  | press(Vector)
+  | drag(Vector)
+  | let_go
+  | toggle_hand(Vector)
+  | toggle_pump
+  | toggle_zipper
+  | take_back
 
 pub type Attempt {
   pub readonly room: World,
@@ -87,9 +95,14 @@ pub fn Attempt.obey(edit self, order: Order) {
   claim if order is :take_back and not old @can_take_back() { identical(self, old self) }
   claim @ticks_taken == old @ticks_taken
 
+  // A drag that goes on after it's been taken back does nothing.
+  claim if order is :drag(_) and old @room.palm() is none { identical(self, old self) }
+
   match order {
     :press(pointer) => @press(pointer)
+    :drag(pointer) => if @room.palm() is not none { @press(pointer) }
     :let_go => @room.let_go()
+    :toggle_hand(pointer) => if @room.palm() is none { @press(pointer) } else { @room.let_go() }
     :toggle_pump => @room.set_pumping(not @room.air.is_pumping)
     :toggle_zipper => @room.set_zipped(not @room.zip.is_closing)
     :take_back => @take_back()

@@ -136,7 +136,8 @@ pub fn Bag.return_to(edit self, earlier: Bag) {
 
 pub spec fn Bag.is_just_like(self, other: Bag) -> Bool {
   identical((@cover, @beads), (other.cover, other.beads))
-    and (@starting_count, @mouth, @is_zipped) == (other.starting_count, other.mouth, other.is_zipped)
+    and (@starting_count, @mouth, @is_zipped)
+      == (other.starting_count, other.mouth, other.is_zipped)
 }
 
 // Where the links and beads now are that would break a rule if they made this move.
