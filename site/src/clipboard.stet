@@ -62,7 +62,11 @@ pub view Checklist(items: [Item]) {
         </button>
       </div>
     </header>
-    if play.job is some(job) { <p>{job.advice()}</p> }
+    if play.job is some(job) {
+      <p>{job.advice()}</p>
+    } else if items.any(item => item.check is :carries(_, _)) {
+      <p>"Each heavy thing has to ride on the sofa."</p>
+    }
     if not items.is_empty() {
       <ul>
         for i, item in items key i {

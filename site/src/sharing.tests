@@ -77,6 +77,22 @@ test "a link plays a friend's hall at once, and leaves mine as it was" {
   expect backdrop(tab, 975.0, 420.0).0 > 120 and all_saved(tab) == before
 }
 
+test "a try of any hall with things says what they're for, and no other try does" {
+  set_time_limit(2m)
+  hall: Hall = Plan { ..first_hall, things: Things { pumpkin: spot(900, 720) } }
+  hint = "Each heavy thing has to ride on the sofa."
+  tab = open_hall(hall)
+  tab.click("Try it")
+  expect tab.texts(css(".job p")) == [hint]
+  follow(tab, "/#{link_to(hall)}")
+  expect title(tab) == "A friend's hall" and tab.texts(css(".job p")) == [hint]
+  expect tab.bounding_box(css(".job p")).y < tab.bounding_box(css(".job ul")).y
+  follow(tab, "/#{link_to(first_hall)}")
+  expect title(tab) == "A friend's hall" and tab.count(css(".job p")) == 0
+  tab.click(role(:tab, "Cargo"))
+  expect not tab.is_visible(hint)
+}
+
 test "a visit outlasts a reload, until it's ended in any way" {
   set_time_limit(2m)
   tab = open_tab(friends_link)
