@@ -1,5 +1,8 @@
-import test_tabs { css, role, wait }
-import ./helpers { backdrop, counts, is_drawn, met_items, open_job }
+import json
+import test_tabs { BrowserTab, css, role, wait }
+import ./hall/kept { Kept }
+import ./hall/plan { Plan, all_rug, block }
+import ./helpers { backdrop, counts, is_drawn, met_items, open_hall, open_job }
 
 with test_tabs
 
@@ -36,4 +39,23 @@ test "the first hall isn't done if it's left alone, and Restart starts its clock
   tab.click("Restart")
   wait(1s)
   expect tab.texts(role(:timer)) == ["1.0 s"] and tab.texts(css("h2")) == ["My hall"]
+}
+
+// Which places along the middle of "Sofa goes here" are the teal of its letters.
+fn lettering(tab: BrowserTab) -> List<Bool> {
+  wait(100ms)
+  List.filled_by(50, i => backdrop(tab, 600.0 + F64(i) * 6.0, 546.0) == (27, 112, 137))
+}
+
+test "a wall hides none of the rug's words, in Build or in a try" {
+  set_time_limit(2m)
+  tab = open_hall(Plan { ..all_rug, walls: [] })
+  with_no_wall = lettering(tab)
+  expect with_no_wall[5..15].has(true)
+
+  hall = each(all_rug, Plan { ..all_rug, walls: [block(570, 480, 930, 600)] })
+  tab.store(:local, "hall", json.encode(Kept { hall }))
+  expect lettering(tab) == with_no_wall and backdrop(tab, 660.0, 585.0).0 < 120
+  tab.click("Try it")
+  expect lettering(tab) == with_no_wall and backdrop(tab, 660.0, 585.0).0 < 120
 }

@@ -11,7 +11,7 @@ import ../physics/things { Placed }
 import ../rules/vector { Vector, at }
 import ./cargo { draw_thing }
 import ./house { draw_brickwork }
-import ./marks { chalk, draw_dashed_box, draw_hall_rug, part_in_room }
+import ./marks { chalk, draw_dashed_box, draw_hall_rug, label_hall_rug, part_in_room }
 import ./sofa { draw_sofa }
 import ./strokes { Pen, add_box, add_circle, add_line, draw_dots, fill_with, ink, stroke_with }
 
@@ -62,7 +62,10 @@ fn draw_ghost(pen: Pen, hall: Hall, scene: Scene, piece: Piece) {
   match piece {
     :wall(block) =>
       draw_brickwork(pen, masonry.joined([block]).map(wall => Fixture { wall, material: :plaster }))
-    :rug(block) => draw_hall_rug(pen, block.area())
+    :rug(block) => {
+      draw_hall_rug(pen, block.area())
+      label_hall_rug(pen, block.area())
+    }
     :thing(thing, middle) => draw_thing(pen, Placed { thing, position: middle.point() })
     :sofa(corner) => {
       shift = corner.point() - hall.sofa.point()

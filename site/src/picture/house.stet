@@ -6,7 +6,7 @@ import ../game/rooms { Fixture, floor_y, height, shell, width }
 import ../physics/shapes { Area, area }
 import ../rules/vector { at }
 import ./decor { draw_decor, draw_open_door }
-import ./marks { draw_hall_rug, draw_marks }
+import ./marks { draw_hall_rug, draw_marks, label_hall_rug }
 import ./strokes { Pen, add_box, add_circle, add_line, fill_box, fill_with, ink, stroke_with }
 
 table wallpaper(assignment: Assignment) -> Str {
@@ -42,6 +42,7 @@ pub fn draw_house(pen: Pen, assignment: Assignment) {
   fixtures = assignment.room().fixtures
   for fixture in fixtures { draw_furniture(pen, fixture) }
   draw_brickwork(pen, (shell() + fixtures).filter(it => it.material == :plaster))
+  if assignment is :hall(hall) { label_hall_rug(pen, hall.rug.area()) }
 }
 
 // All the edges are drawn before any of the bricks, so walls that overlap look like one.

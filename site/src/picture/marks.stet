@@ -74,17 +74,15 @@ pub fn draw_hall_rug(pen: Pen, rug: Area) {
   zone = part_in_room(rug)
   draw_glow(pen, zone)
   draw_dashed_box(pen, zone, chalk)
-  if zone.width() >= 260.0 and zone.height() >= 60.0 {
-    write(
-      pen,
-      "Sofa goes here",
-      at(zone.middle().x, max(zone.middle().y, zone.bottom - 230.0) - 6.0),
-      32,
-      chalk,
-    )
-  }
-
   draw_pile(pen, zone)
+}
+
+// This goes in front of the walls. Its pale edge shows against bricks, and hides little of them.
+pub fn label_hall_rug(pen: Pen, rug: Area) {
+  zone = part_in_room(rug)
+  if zone.width() < 260.0 or zone.height() < 60.0 { return }
+  middle = at(zone.middle().x, max(zone.middle().y, zone.bottom - 230.0) - 6.0)
+  write(pen, "Sofa goes here", middle, 32, chalk, edge: "#fbf6ea")
 }
 
 fn draw_pile(pen: Pen, place: Area) {

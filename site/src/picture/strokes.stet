@@ -24,10 +24,16 @@ pub fn draw_dots(pen: Pen, origin: Vector, offsets: [Vector], radius: F64, color
   fill_with(pen, color)
 }
 
-pub fn write(pen: Pen, words: Str, middle: Vector, size: Int, color: Str) {
+pub fn write(pen: Pen, words: Str, middle: Vector, size: Int, color: Str, edge: Str? = none) {
   pen.font = "700 {size}px 'Trebuchet MS', system-ui, sans-serif"
   pen.text_align = :center
   pen.text_baseline = :middle
+  if edge is some(edge_color) {
+    pen.stroke_style = edge_color
+    pen.line_width = 9.0
+    pen.stroke_text(words, middle.x, middle.y)
+  }
+
   pen.fill_style = color
   pen.fill_text(words, middle.x, middle.y)
 }
