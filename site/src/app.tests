@@ -133,6 +133,18 @@ test "the kettlebell fills its circle, and its handle doesn't stick out" {
   }
 }
 
+// In Cargo it rests at (115, 248), and its radius is 52.
+test "the pumpkin has a stem, which doesn't stick out of its circle" {
+  tab = open_job("Cargo")
+  stem = color(tab, 115.0, 216.0)
+  expect (stem.r, stem.g, stem.b) == (77, 107, 53)
+  for step in 0..48 {
+    (across, down) = ((F64(step) * tau / 48.0).cos(), (F64(step) * tau / 48.0).sin())
+    expect is_drawn(tab, 115.0 + 48.0 * across, 248.0 + 48.0 * down)
+    expect color(tab, 115.0 + 56.0 * across, 248.0 + 56.0 * down).a == 0
+  }
+}
+
 fn is_dark(rgb: (Int, Int, Int)) -> Bool { rgb.0 < 120 and rgb.1 < 120 and rgb.2 < 120 }
 fn is_teal(rgb: (Int, Int, Int)) -> Bool { rgb.2 > rgb.0 + 50 and rgb.0 < 100 }
 

@@ -56,19 +56,16 @@ fn draw_kettlebell(pen: Pen, radius: F64) {
   write(pen, "32", at(0.0, 10.0), 24, "#dfe6ea")
 }
 
+// It's seen from a little above, so that its stem is within its circle.
 fn draw_pumpkin(pen: Pen, radius: F64) {
-  draw_stroke(
-    pen,
-    [at(0.0, -radius), at(0.0, -radius - 9.0), at(8.0, -radius - 12.0)],
-    "#4d6b35",
-    10.0,
-  )
   draw_disc(pen, Vector {}, radius, "#f2a32c")
   for share in [0.7, 0.28] {
     pen.begin_path()
-    pen.ellipse(0, 0, radius * share, radius - 3.0, 0, 0, 2.0 * pi)
+    pen.ellipse(0, 9, radius * share, radius - 12.0, 0, 0, 2.0 * pi)
     stroke_with(pen, "#cf7d15", 3.0)
   }
+
+  draw_stroke(pen, [at(0.0, -28.0), at(0.0, -38.0), at(8.0, -41.0)], "#4d6b35", 10.0)
 }
 
 // She's curled up asleep, and stays that way whatever happens.
