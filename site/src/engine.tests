@@ -84,6 +84,49 @@ test "rough play in every room spills beads only through the zipper" {
   session.play_roughly(12, true)
 }
 
+// `before` is the last scene before the last grab, if that hasn't been taken back.
+fn Session.expect_take_back(edit self, before: Scene?) {
+  now = copy @scene
+  is_allowed = before is some(it)
+    and it.beads.map(bead => bead.is_inside) == now.beads.map(bead => bead.is_inside)
+    and (it.gauges.is_zipped or not now.gauges.is_zipped)
+    and (it.zip.closure == 1.0 or now.zip.closure < 1.0)
+  expect now.gauges.can_take_back == is_allowed
+
+  @scene = advance(edit @game, [:take_back], 0, none)
+  if before is some(it) and is_allowed {
+    expect (@scene.cover, @scene.beads, @scene.placed) == (it.cover, it.beads, it.placed)
+    expect (@scene.presses, @scene.churn, @scene.zip) == (it.presses, it.churn, it.zip)
+    expect @scene.gauges.air == it.gauges.air and @scene.palm is none
+    expect (@scene.seconds, @scene.gauges.tenths) == (now.seconds, now.gauges.tenths)
+  } else {
+    expect @scene == now
+  }
+
+  expect not @scene.gauges.can_take_back
+}
+
+test "rough play goes on fairly from each grab that's taken back" {
+  set_time_limit(5m)
+  assignment = each(Assignment.job(:free_play), Assignment.hall(pen))
+  var session = Session.at(assignment, each(0..rounds))
+  var before: Scene? = none, taken_back = 0, refused = 0
+  for turn in 0..20 {
+    orders = session.some_assault()
+    if orders[0] is :let_go or session.scene.palm is none { before = session.scene }
+    session.play(orders, 5 + session.rng.below(40))
+    if session.rng.chance(0.3) { session.play([:toggle_pump], 10) }
+    if turn > 6 and session.rng.chance(0.4) { session.play([:toggle_zipper], 20) }
+    if session.rng.chance(0.3) { continue }
+    was_allowed = session.scene.gauges.can_take_back
+    session.expect_take_back(before)
+    if was_allowed { before = none }
+    if was_allowed { taken_back += 1 } else { refused += 1 }
+  }
+
+  expect taken_back > 0 and refused > 0
+}
+
 test "a cover that's been emptied and pumped flat stands up to rough play" {
   set_time_limit(5m)
   var session = Session(:cargo, each(0..rounds))
