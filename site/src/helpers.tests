@@ -79,7 +79,8 @@ pub fn is_holding(tab: BrowserTab) -> Bool {
 
 // Whether the picture, both buttons and Take back are wholly within a window of 390 by 800.
 pub fn fits_phone(tab: BrowserTab) -> Bool {
-  boxes = tab.bounding_boxes(css("#room, .pump button, .beads button")) + [tab.bounding_box("Take back")]
+  boxes =
+    tab.bounding_boxes(css("#room, .pump button, .beads button")) + [tab.bounding_box("Take back")]
   boxes.size == 4
     and boxes.all(it => it.y >= 0.0 and it.y + it.height <= 800.0)
     and not tab.overflows_horizontally(css("html"))
