@@ -50,3 +50,60 @@ Each of these was seen, and could be what you want.
 - **The sofa can hide all of "Sofa goes here",** as in Build with the rug from (0, 480) to (600, 780).
 - **With the longest checklist, some buttons need scrolling.** Take back is out of sight at 844 by
   390, and the zipper's button is cut off at 1280 by 720. All of them fit at 390 by 800.
+
+## 2027-01-09, a second look, at 6ddb799
+
+**Tried.** What the review above didn't, on the released site in Chromium: each sound, by measuring
+its level; 30 to 240 frames a second; a pen; dark mode, forced colors and small screens; odd
+addresses; a frozen browser tab; a graphics reset; a lattice of 20 walls; and shortcuts to Arch and
+Bridge, none of which counted. Six hundred random edits and Undos agreed with a separate model of
+Build's rules, and each of their six halls came back whole from a link and a reload. On the engine,
+160 heaps of heavy things were judged rightly, and 48 roughly used sofas were left alone, pumped and
+then soft. Nobody has listened to the sound yet, or tried another browser or a real touch screen.
+
+### Bugs
+
+**3. After the browser resets its graphics, the house is gone and the sofa is drawn in the wrong
+place.**
+
+- Input: open Doorway in a Chromium whose canvases use the GPU, and restart its GPU process, as a
+  driver's reset would. This was done with the DevTools command `Browser.crashGpuProcess`, and the
+  flags `--use-angle=swiftshader --enable-unsafe-swiftshader --ignore-gpu-blocklist
+  --enable-gpu-rasterization`.
+- Right answer: the same picture as before. The browser gives both canvases back, and the game is
+  still running.
+- What it did: the walls, the floor and the rug stayed blank. The sofa was drawn at four fifths of its
+  size, up and to the left of where it is, so pressing on its picture at (250, 560) made a fist in the
+  air. It was still so after 20 seconds. Restart mends it, but discards the sofa's shape. In Build,
+  the hall's walls vanish too.
+
+**4. A thing that rides on the sofa doesn't count if a few spilled beads lie between them.**
+
+- Input: open `#hall=asraaYAZZZZZZUya`, and wait two seconds. Unzip for one second, zip up, and let
+  the beads settle. Press a hollow with a fist, from (740, 450) to (740, 690). Grab the spilled beads
+  at (1075, 765), and carry them over the sofa into the hollow. Set the cat down in it.
+- Right answer: "Cat" is met, and the job is done. She sits in the middle of the sofa, which bears all
+  of her weight, and 462 beads are inside.
+- What it did: after 20 seconds "Cat" was the one item not met, with no hint of why. Unlike in bug 1,
+  there's no wall near her.
+
+**5. A locked sofa that has lost some beads can go on rustling while it lies still.**
+
+- Input: in Cargo, unzip, drag the sofa's left end from (540, 720) to (750, 30), and hold it there for
+  two to four seconds. Zip up, let go, pump, and touch nothing. It happened in three of seven such
+  tries, with 192, 207 and 226 beads inside.
+- Right answer: silence, once the pump has stopped. The project's own test says that "a sofa that's
+  lying still is silent, whether it's soft or locked".
+- What it did: it still rustled two minutes later, at about a tenth of the pump's level, though nothing
+  could be seen to move. Opening the valve stopped it. On the engine, half a minute after rough play,
+  25 of 32 pumped sofas that had lost beads were still moving enough to sound, and so was 1 of 16 full
+  ones. No soft one was.
+
+### For the owner to decide
+
+- **A wall that's drawn again in just the same place counts as a change.** In the first hall, with a
+  best time set, draw from (630, 0) to (690, 690). The hall looks and plays as it did, but the time is
+  cleared, and one of the 20 walls is used up. Remove then seems to do nothing at the first press.
+- **With forced colors, as in a high contrast theme, Build doesn't mark the chosen tool.** All eight
+  look alike.
+- **The letter keys do nothing on a Russian layout.** The key that has P sends "з", and doesn't pump.
