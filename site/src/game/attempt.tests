@@ -1,4 +1,5 @@
 // Each job is played through as its advice says, and then in a way that mustn't count.
+import ../hall/link { hall_in }
 import ../hall/plan { Plan, Things, all_rug, block, first_hall, spot }
 import ../rules/vector { at }
 import ./jobs { Job }
@@ -277,6 +278,70 @@ test "a hall's thing counts when it rides on the sofa, and not on a wall" {
   expect not attempt.ends_done() and attempt.met == [true, false, true, true]
   attempt.drag([at(900.0, 254.0), at(600.0, 200.0), at(300.0, 400.0)])
   expect attempt.ends_done()
+}
+
+fn visit(link: Str) -> Attempt { Attempt(:hall(hall_in(link) else panic("it's a hall"))) }
+
+test "a thing on the sofa rides, though it leans on the room's wall or the hall's own" {
+  set_time_limit(2m)
+  var attempt = visit(
+    each("hall=adraaYAZZZZZZeobvaxx", "hall=acrcaqAZZZZZZeocbrcAqrrA", "hall=adraaYAeoZZZZZZbvaxx")
+  )
+
+  attempt.wait(10.0)
+  expect attempt.is_done() and attempt.met == [true, true, true, true]
+}
+
+test "a cat doesn't ride on the floor by the sofa, on a shelf over it, or between two corners" {
+  set_time_limit(2m)
+  var attempt = visit(
+    each(
+      "hall=arraaYAZZZZZZHycqrrAJrKA",
+      "hall=asraaYAZZZZZZznbxpBq",
+      "hall=asraaYAZZZZZZzncwpyrApCr",
+    )
+  )
+
+  attempt.wait(13.0)
+  expect not attempt.is_done() and attempt.met == [true, false, true, true]
+}
+
+// The sofa is in the middle of the room, with a hollow in it and spilled beads to its right.
+fn with_spill_and_hollow() -> Attempt {
+  var attempt = visit("hall=asraaYAZZZZZZUya")
+  attempt.wait(2.0)
+  attempt.obey(:toggle_zipper)
+  attempt.wait(1.0)
+  attempt.obey(:toggle_zipper)
+  attempt.wait(4.0)
+  attempt.drag([at(740.0, 450.0), at(740.0, 690.0)])
+  expect 450 <= attempt.room.bag.inside_count() < 470
+  attempt
+}
+
+fn Attempt.cat(self) -> Vector { @room.placed()[0].position }
+
+// How far the cat is from the nearest of these places, less her own radius.
+fn Attempt.cats_gap_to(self, places: [Vector]) -> F64 {
+  (places.map(it => it.distance_to(@cat())).min() else panic("there are some")) - 46.0
+}
+
+test "a cat rides on spilled beads that lie in a hollow of the sofa" {
+  set_time_limit(2m)
+  var attempt = with_spill_and_hollow()
+  attempt.drag([at(1075.0, 765.0), at(1075.0, 500.0), at(740.0, 500.0), at(740.0, 660.0)])
+  attempt.drag([attempt.cat(), at(1300.0, 450.0), at(740.0, 450.0), at(740.0, 600.0)])
+  expect attempt.ends_done() and attempt.met == [true, true, true, true]
+  expect attempt.cats_gap_to(attempt.room.bag.cover) > 7.0
+}
+
+test "a cat doesn't ride on spilled beads that lie on the floor beside the sofa" {
+  set_time_limit(2m)
+  var attempt = with_spill_and_hollow()
+  x = each(1030.0, 1075.0)
+  attempt.drag([attempt.cat(), at(1300.0, 600.0), at(x, 600.0), at(x, 700.0)])
+  expect not attempt.ends_done() and attempt.met == [true, false, true, true]
+  expect attempt.cat().y < 730.0
 }
 
 // Takes back the last grab, and expects the room of `before`, with the same future.
