@@ -1,4 +1,7 @@
-import ../physics/shapes { area }
+import random
+import ../physics/sewing { bead_radius }
+import ../physics/shapes { Wall, area }
+import ../physics/things { Placed }
 import ../rules/vector { at }
 import ./rooms { floor_y, front_room, whole_room }
 
@@ -62,4 +65,73 @@ test "a cover spans a place only if it passes over it from side to side" {
   expect spans([at(5.0, 20.0), at(15.0, 5.0), at(25.0, 20.0)], door)
   expect not spans([at(5.0, 20.0), at(15.0, 15.0), at(25.0, 20.0)], door)
   expect not spans([at(5.0, 20.0), at(15.0, 5.0), at(18.0, 5.0)], door)
+}
+
+// The sofa lies between two walls, and the one on its right may be low enough to stand on. Spilled
+// beads and then all four things have fallen on it or beside it, and it may have been pumped.
+fn heaped(seed: Int) -> World {
+  var rng = random.new(seed)
+  (right, is_low) = (480.0 + rng.float() * 220.0, rng.chance(0.5))
+  walls = [
+    area(-200.0, floor_y, 1700.0, 900.0),
+    area(-200.0, -500.0, 24.0, 900.0),
+    area(right, if is_low { 600.0 + rng.float() * 120.0 } else { -500.0 }, 900.0, 900.0),
+    area(800.0, -500.0, 1000.0, 900.0),
+  ]
+
+  contents = Thing.all.map(thing => {
+    last_x = if is_low { right + 20.0 } else { right - thing.radius }
+    x = (rng.float() * (right + 200.0) - 100.0).clamp(24.0 + thing.radius, last_x)
+    Placed { thing, position: at(x, 280.0 - 110.0 * F64(Int(thing))) }
+  })
+
+  var room = World(walls.map(it => Wall { area: it }), at(245.0, 645.0), 500, contents: contents)
+  world.spill_all_but(edit room, 500 - rng.below(50), x: 100.0 + rng.float() * 350.0)
+  run(edit room, 120)
+  room.set_pumping(rng.chance(0.5))
+  run(edit room, 240)
+  room
+}
+
+data Disc { middle: Vector, radius: F64 }
+
+// The thing, and the things and spilled beads that it touches, directly or through one another.
+fn heap_around(room: World, thing: Placed) -> List<Disc> {
+  var rest = room.placed().map(it => Disc { middle: it.position, radius: it.thing.radius })
+  for i, bead in room.bag.beads {
+    if not bead.is_inside {
+      rest.push(Disc { middle: bead.position, radius: bead_radius(i) })
+    }
+  }
+
+  var heap: List<Disc> = [Disc { middle: thing.position, radius: thing.thing.radius }]
+  while rest.find_where(
+    it => heap.any(other => it.middle.distance_to(other.middle) < it.radius + other.radius + 1.0)
+  ) is some(i) {
+    heap.push(rest.remove(i))
+  }
+
+  heap
+}
+
+// Whether a wall has any part lower than the disc's middle that's within this gap of it.
+fn Disc.is_on_wall(self, walls: [Wall], gap: F64) -> Bool {
+  walls.any(it => it.core_near(@middle).y > @middle.y and it.distance_to(@middle) < @radius + gap)
+}
+
+// This knows nothing of forces. It goes by where things lie, and by what falls without the sofa.
+test "a thing rides if only the sofa can be holding it up, and never unless it would fall without it" {
+  set_time_limit(2m)
+  var room = heaped(each(0..16))
+  var bare = copy room
+  world.run_without_sofa(edit bare, 40)
+  for i, it in room.placed() {
+    rides = Check.carries(it.thing, whole_room).is_met(room)
+    if rides { expect bare.placed()[i].position.y > it.position.y + 5.0 }
+
+    under = it.position + at(0.0, it.thing.radius)
+    if room.walls.any(wall => wall.distance_to(under) <= 0.0) { expect not rides }
+    if heap_around(room, it).any(disc => disc.is_on_wall(room.walls, 1.0)) { continue }
+    expect rides
+  }
 }

@@ -27,14 +27,15 @@ fn part_filled(size: Int, kept: Int, loose: [Body] = []) -> World {
   World { bag, zip, walls: [floor], contents: [], bodies: knots + beads[..kept] + loose }
 }
 
-// Takes beads out of a new bag through its mouth, and stacks them at the right of a game's room.
-pub fn spill_all_but(edit world: World, kept: Int) {
+// Takes beads out of a new bag through its mouth, and stacks them leftward from `x`, which is
+// otherwise at the right of a game's room.
+pub fn spill_all_but(edit world: World, kept: Int, x: F64 = 1460.0) {
   knots = copy world.bag.cover
   middle = (knots[0] + knots[knots.size / 2]) / 2.0
   way_out = knots[(world.zip.first_knot + world.zip.last_knot) / 2] - middle
   world.bag.set_zipped(false)
   for i in 0..world.bag.beads.size - kept {
-    stacked = at(1460.0 - 14.0 * F64(i / 12), 495.0 - 14.0 * F64(i % 12))
+    stacked = at(x - 14.0 * F64(i / 12), 495.0 - 14.0 * F64(i % 12))
     for place in [middle, middle + way_out * 1.5, stacked] {
       world.bodies[world.first_bead() + kept + i].position = place
       expect world.bag.move_to(
@@ -46,6 +47,24 @@ pub fn spill_all_but(edit world: World, kept: Int) {
 
   world.bag.set_zipped(true)
   expect world.bag.inside_count() == kept
+}
+
+// Takes away the cover and the beads in it, and lets everything else move on.
+pub fn run_without_sofa(edit world: World, ticks: Int) {
+  for i, edit it in world.bodies[..world.after_beads()] {
+    if i < world.bag.cover.size or world.bag.beads[i - world.bag.cover.size].is_inside {
+      it = Body { kind: :ghost, position: at(0.0, -1000.0 - 20.0 * F64(i)), radius: 0.0 }
+    }
+  }
+
+  world.find_contacts()
+  for _ in 0..ticks * steps_a_tick {
+    if world.neighbors.is_stale(world.bodies) { world.find_contacts() }
+    press_together(edit world.neighbors.contacts, edit world.bodies, world.walls)
+    for edit it in world.bodies {
+      if it.kind != :ghost { it.step() }
+    }
+  }
 }
 
 type BeadCount = Int where 1 <= it <= 900
