@@ -344,6 +344,16 @@ test "a cat doesn't ride on spilled beads that lie on the floor beside the sofa"
   expect attempt.cat().y < 730.0
 }
 
+test "a cat doesn't ride while the hand has her, even if she's on the sofa" {
+  var attempt = visit("hall=adraaYAZZZZZZkobvaxx")
+  attempt.wait(1.4)
+  expect attempt.met[1]
+  attempt.hold_along([attempt.cat(), attempt.cat() + at(0.0, 5.0)])
+  expect not attempt.met[1]
+  attempt.obey(:let_go)
+  expect attempt.ends_done()
+}
+
 // Takes back the last grab, and expects the room of `before`, with the same future.
 fn Attempt.expect_back_to(edit self, before: Attempt) {
   expect @can_take_back()

@@ -1,6 +1,5 @@
 // The conditions that a job can ask for.
 import ../physics/shapes { Area }
-import ../physics/sewing { knot_radius }
 import ../physics/things { Thing }
 import ../physics/world { World }
 import ../rules/vector { Vector }
@@ -49,19 +48,9 @@ fn spans(cover: [Vector], place: Area) -> Bool {
     and cover.all(knot => knot.y < place.top or not place.left <= knot.x <= place.right)
 }
 
-// The thing lies on the cover, or on other things that are over it, and touches no floor or shelf.
+// The sofa bears most of the thing's weight, directly or through other things and spilled beads.
 fn carries(room: World, thing: Thing, place: Area) -> Bool {
-  placed = room.placed().first_where(it => it.thing == thing) else return false
-  middle = placed.position
-  touching = thing.radius + 2.0
-  below = room.bag.cover.filter(knot => knot.y > middle.y and (knot.x - middle.x).abs() < touching)
-  is_on_cover = below.any(knot => knot.distance_to(middle) < touching + knot_radius)
-  is_on_heap = not below.is_empty()
-    and room.placed().any(
-      it => it.position.y > middle.y
-        and it.position.distance_to(middle) < touching + it.thing.radius
-    )
-  place.has(middle)
-    and (is_on_cover or is_on_heap)
-    and room.walls.all(wall => wall.distance_to(middle) > touching)
+  placed = room.placed()
+  number = placed.find_where(it => it.thing == thing) else return false
+  place.has(placed[number].position) and room.share_on_sofa(number) > 0.5
 }

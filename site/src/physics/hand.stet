@@ -67,9 +67,7 @@ fn handful(bodies: [Body], spot: Vector) -> List<Tether> {
   tethers
 }
 
-pub spec fn Hand.holds(self, body: Int) -> Bool {
-  any it in @tethers { it.body == body }
-}
+pub fn Hand.holds(self, body: Int) -> Bool { @tethers.any(it => it.body == body) }
 
 pub fn Hand.act(self, edit bodies: [Body], pointer: Vector) {
   claim are_only_pushed(old bodies, bodies)

@@ -11,6 +11,7 @@ import ./neighbors { Neighbors }
 import ./sewing
 import ./shapes { Wall }
 import ./snags { Snags }
+import ./support { Part, Supports }
 import ./things { Placed, Thing }
 import ./zipper { Zipper }
 
@@ -99,6 +100,20 @@ pub fn World.placed(self) -> List<Placed> {
     it = @bodies[@after_beads() + i]
     Placed { thing: @contents[i], position: it.position, angle: it.angle }
   })
+}
+
+// How much of a thing's weight the sofa bears, from 0 to 1. The things are numbered as in `placed`.
+pub fn World.share_on_sofa(self, thing: Int) -> F64 {
+  parts = List.filled_by(@bodies.size, body => @part_of(body))
+  var supports = Supports(parts, @bodies, @walls, @neighbors.contacts)
+  supports.share_on_sofa(parts[@after_beads() + thing])
+}
+
+fn World.part_of(self, body: Int) -> Part {
+  bead = @bag.beads.get(body - @first_bead())
+  if body < @first_bead() or bead?.is_inside == true { return :sofa }
+  is_hand = @closed_hand is some(held) and (body == held.palm or held.holds(body))
+  if is_hand { :hand } else { :loose(body) }
 }
 
 pub fn World.presses(self) -> List<Press> {
