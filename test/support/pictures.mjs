@@ -1,0 +1,40 @@
+// Looks at what the page's canvases show.
+import assert from "node:assert/strict";
+
+// A small copy of each canvas. Reading a canvas itself would take it off the GPU.
+export const look = (page) =>
+  page.run(() =>
+    [...document.querySelectorAll("canvas")].map((canvas) => {
+      const pen = new OffscreenCanvas(125, 70).getContext("2d", { willReadFrequently: true });
+      pen.drawImage(canvas, 0, 0, 125, 70);
+      return [...pen.getImageData(0, 0, 125, 70).data];
+    }),
+  );
+
+// The share of what was drawn that has changed, on the canvas where that's greatest.
+function change(before, after) {
+  const shares = before.map((was, layer) => {
+    const changed = was.filter((it, i) => Math.abs(it - after[layer][i]) > 24);
+    return changed.length / was.filter((it) => it > 0).length;
+  });
+
+  return Math.max(...shares);
+}
+
+export async function lookOnceStill(page) {
+  let before = await look(page);
+  for (let tries = 0; tries < 100; tries++) {
+    await page.frames(15);
+    const now = await look(page);
+    if (change(before, now) < 0.002) return now;
+    before = now;
+  }
+
+  assert.fail("the picture never came to rest");
+}
+
+// A fiftieth may differ, since the sofa blinks and a few beads may creep.
+export async function expectPicture(page, before, where) {
+  const share = change(before, await look(page));
+  assert.ok(share < 0.02, `${where}: a canvas differs by ${Math.round(share * 100)}% of what it had`);
+}
