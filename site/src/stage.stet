@@ -19,6 +19,8 @@ const sharpness = 1.25
 pub const canvas_width = (width * sharpness).to_int_clamped()
 pub const canvas_height = (height * sharpness).to_int_clamped()
 
+// A browser that resets its graphics wipes each canvas, and resets its pen. So take a new pen for
+// each painting, and paint again on `contextrestored` unless every frame does.
 pub fn pen_for(canvas: HTMLCanvasElement) -> Pen? {
   pen = try canvas.get_context("2d")
   pen.set_transform(sharpness, 0, 0, sharpness, 0, 0)
@@ -28,12 +30,11 @@ pub fn pen_for(canvas: HTMLCanvasElement) -> Pen? {
 }
 
 fn animate(canvas: HTMLCanvasElement) {
-  pen = pen_for(canvas) else return
   await play.run(
     () => pointing.pointer,
     scene => {
       pointing.follow(scene)
-      draw(pen, scene)
+      if pen_for(canvas) is some(pen) { draw(pen, scene) }
       speaker.follow(scene)
     },
   )
@@ -72,13 +73,22 @@ pub view Stage(assignment: Assignment) {
   </div>
 }
 
-// The house is painted once, behind a canvas for all that moves.
+fn keep_house_painted(canvas: HTMLCanvasElement, assignment: Assignment) {
+  paint_house(canvas, assignment)
+  canvas.on_contextrestored(_ => paint_house(canvas, assignment))
+}
+
+fn paint_house(canvas: HTMLCanvasElement, assignment: Assignment) {
+  draw_house(pen_for(canvas) else return, assignment)
+}
+
+// The house stays as it's painted, behind a canvas for all that moves.
 view Canvases(assignment: Assignment) {
   <canvas
     class="house"
     width={canvas_width}
     height={canvas_height}
-    on.mount={if pen_for(element) is some(pen) { draw_house(pen, assignment) }}
+    on.mount={keep_house_painted(element, assignment)}
   ></canvas>
   <canvas
     class="moving"

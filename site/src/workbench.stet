@@ -25,8 +25,11 @@ fn pen_at(selector: Str) -> Pen? {
 pub view Workbench() {
   var scene: engine.Scene? = none
 
+  // How often the browser has wiped a canvas, by resetting its graphics.
+  var wipes = 0
+
   task paint_house {
-    restart on my_hall.hall
+    restart on my_hall.hall, @wipes
 
     await next_draw()
     draw_house(pen_at("#room .house") else return, :hall(my_hall.hall))
@@ -34,7 +37,7 @@ pub view Workbench() {
   }
 
   task paint_pieces {
-    restart on @scene, settings.is_cut_away, drafting.pending, drafting.cursor
+    restart on @scene, @wipes, settings.is_cut_away, drafting.pending, drafting.cursor
 
     pen = pen_at("#room .moving") else return
     opening = @scene else return
@@ -50,6 +53,7 @@ pub view Workbench() {
       role="application"
       tabindex="0"
       aria-label="Your hall. The arrow keys move a cursor, Space starts or ends an edit, and Escape cancels it."
+      on.mount={element.on_contextrestored(_ => @wipes += 1, capture: true)}
       on.pointerdown={drafting.press(event)}
       on.pointermove={drafting.move(event)}
       on.pointerup={drafting.lift(event)}

@@ -1,5 +1,5 @@
-// Draws a job's room or a hall, as a slice through the house. Nothing here moves, so it's drawn
-// only once.
+// Draws a job's room or a hall, as a slice through the house. Nothing here moves, so it isn't
+// drawn for each frame.
 import browser
 import ../game/assignments { Assignment }
 import ../game/rooms { Fixture, floor_y, height, shell, width }
