@@ -1,9 +1,9 @@
 import random
-import test_tabs { BrowserTab, css, open_tab, role }
+import test_tabs { BrowserTab, css, open_tab, role, wait }
 import ./hall/plan { Plan, all_rug, block, first_hall }
 import ./helpers {
   backdrop, best_time, color, drag, is_drawn, open_hall, open_job, open_with_touch, pieces, point,
-  reload_to_build, saved_hall, slide, touch, use_tool,
+  press_at, reload_to_build, saved_hall, slide, touch, use_tool,
 }
 
 with test_tabs
@@ -245,6 +245,41 @@ test "walls that meet or overlap have no edge between them, and the rug is marke
       i => backdrop(tab, F64(x + 2 * i * across), F64(y + 2 * i * down)) == (27, 112, 137)
     )
   }
+}
+
+const tool_labels = [
+  "Wall", "Rug", "Move", "Remove", "Bowling ball", "Pumpkin", "Kettlebell", "Cat",
+]
+
+test "a double click or tap on Back to building edits nothing, and later presses all count" {
+  set_time_limit(3m)
+  is_touch = each(false, true)
+  tab = open_hall(all_rug, best_tenths: 15, has_touch: is_touch)
+  for tool in tool_labels {
+    tab.click(role(:radio, tool))
+    tab.click("Try it")
+    wait(2s)
+    for _ in 0..2 {
+      press_at(tab, 870.0, 90.0, is_touch)
+      wait(150ms)
+    }
+
+    expect tab.attribute("Build", "aria-pressed") == "true" and saved_hall(tab) == all_rug
+    expect best_time(tab) == "Best time 1.5 s" and tab.is_disabled("Undo") and message(tab) == ""
+  }
+
+  wait(850ms)
+  press_at(tab, 870.0, 90.0, is_touch)
+  expect pieces(tab).last() == "Cat at (870, 90)"
+  tab.click("Undo")
+  for x in [870.0, 1200.0] {
+    press_at(tab, x, 90.0, is_touch)
+    wait(150ms)
+  }
+
+  expect pieces(tab).last() == "Cat at (1200, 90)"
+  tab.click("Undo")
+  expect pieces(tab).last() == "Cat at (870, 90)"
 }
 
 test "random drags with every tool can all be undone, one at a time" {

@@ -36,6 +36,20 @@ pub fn slide(tab: BrowserTab, finger: Int, x: F64, y: F64) {
   tab.finger_move(css("#room"), x * scale_of(tab), y * scale_of(tab), finger: finger)
 }
 
+// A click or a tap at a place in the room, on the picture or on whatever covers it there.
+pub fn press_at(tab: BrowserTab, x: F64, y: F64, is_touch: Bool) {
+  room = tab.bounding_box(css("#room"))
+  (across, down) = (room.x + x * scale_of(tab), room.y + y * scale_of(tab))
+  if is_touch {
+    tab.finger_down(css("html"), across, down)
+    tab.finger_up()
+  } else {
+    tab.point_at(css("html"), across, down)
+    tab.pointer_down()
+    tab.pointer_up()
+  }
+}
+
 // Presses at the first point, pauses at each of the others, and holds on.
 pub fn hold_along(tab: BrowserTab, path: [(F64, F64)]) {
   point(tab, path[0].0, path[0].1)
@@ -87,8 +101,9 @@ pub fn fits_phone(tab: BrowserTab) -> Bool {
 }
 
 // Opens Build in a browser that has saved this hall.
-pub fn open_hall(hall: Hall, best_tenths: Size? = none) -> BrowserTab {
+pub fn open_hall(hall: Hall, best_tenths: Size? = none, has_touch: Bool = false) -> BrowserTab {
   tab = open_blank_tab()
+  if has_touch { tab.add_touch_screen() }
   tab.store(:local, "hall", json.encode(Kept { hall, best_tenths }))
   tab.visit("/")
   tab.set_frame_rate(20)
