@@ -3,15 +3,10 @@ import test_tabs { BrowserTab, css, open_tab, role, wait }
 import ./game/jobs { Job }
 import ./helpers {
   backdrop, color, counts, drag, fits_phone, hold_along, is_drawn, met_items, open_job, point,
+  pour_through_doorway,
 }
 
 with test_tabs
-
-fn pour_through_doorway(tab: BrowserTab) {
-  drag(tab, [(560.0, 750.0), (800.0, 730.0), (1450.0, 730.0)])
-  drag(tab, [(800.0, 740.0), (1150.0, 740.0)])
-  wait(2s)
-}
 
 test "the first job is ticked off as it's done, and stays done after a reload" {
   set_time_limit(120s)

@@ -38,13 +38,14 @@ pub fn slide(tab: BrowserTab, finger: Int, x: F64, y: F64) {
 
 // A click or a tap at a place in the room, on the picture or on whatever covers it there.
 pub fn press_at(tab: BrowserTab, x: F64, y: F64, is_touch: Bool) {
-  room = tab.bounding_box(css("#room"))
-  (across, down) = (room.x + x * scale_of(tab), room.y + y * scale_of(tab))
+  front = if tab.count(role(:dialog)) > 0 { role(:dialog) } else { css("html") }
+  (room, box) = (tab.bounding_box(css("#room")), tab.bounding_box(front))
+  (across, down) = (room.x - box.x + x * scale_of(tab), room.y - box.y + y * scale_of(tab))
   if is_touch {
-    tab.finger_down(css("html"), across, down)
+    tab.finger_down(front, across, down)
     tab.finger_up()
   } else {
-    tab.point_at(css("html"), across, down)
+    tab.point_at(front, across, down)
     tab.pointer_down()
     tab.pointer_up()
   }
@@ -64,6 +65,12 @@ pub fn drag(tab: BrowserTab, path: [(F64, F64)]) {
   hold_along(tab, path)
   tab.pointer_up()
   wait(1s)
+}
+
+pub fn pour_through_doorway(tab: BrowserTab) {
+  drag(tab, [(560.0, 750.0), (800.0, 730.0), (1450.0, 730.0)])
+  drag(tab, [(800.0, 740.0), (1150.0, 740.0)])
+  wait(2s)
 }
 
 pub fn color(tab: BrowserTab, x: F64, y: F64) -> TestColor {
