@@ -1,5 +1,6 @@
 // Works the building tools from a mouse, a finger or the keyboard. Nothing changes until a drag
 // ends.
+import ./double_clicks
 import ./hall/edits { Edit, Refusal, Tool, edit_for, outcome_of }
 import ./hall/grid { Spot }
 import ./my_hall
@@ -57,7 +58,8 @@ fn finish_drag() {
 fn is_ignored(event: PointerEvent) -> Bool { @holder is :device(id) and id != event.id }
 
 pub fn press(event: PointerEvent) {
-  if event.button == 0 and not is_ignored(event) { start_drag(:device(event.id), place_of(event)) }
+  if event.button != 0 or is_ignored(event) or double_clicks.is_leftover(event) { return }
+  start_drag(:device(event.id), place_of(event))
 }
 
 pub fn move(event: PointerEvent) {

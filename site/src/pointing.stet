@@ -1,4 +1,5 @@
 // Works the hand from a mouse, a finger or the keyboard.
+import ./double_clicks
 import ./engine { Scene }
 import ./game/rooms { whole_room, width }
 import ./play
@@ -39,7 +40,7 @@ fn let_go() {
 }
 
 pub fn press(event: PointerEvent) {
-  if event.button != 0 or is_ignored(event) { return }
+  if event.button != 0 or is_ignored(event) or double_clicks.is_leftover(event) { return }
   let_go()
   hand_over(:device(event.id), place_of(event))
   play.give(:press(place_of(event)))
