@@ -1,7 +1,9 @@
 import json
 import test_tabs { BrowserTab, css, open_tab, role, wait }
 import ./hall/plan { Plan, all_rug, block }
-import ./helpers { best_time, met_items, open_hall, open_job, point, reload_to_build, saved_hall }
+import ./helpers {
+  best_time, met_items, open_hall, open_job, pieces, point, reload_to_build, saved_hall,
+}
 
 with test_tabs
 
@@ -125,6 +127,28 @@ test "a saved hall that's cut short or against the rules gives way to the first 
   tab.click("Must be locked")
   expect tab.count(role(:alert)) == 0
     and saved_hall(tab) == Plan { ..first_hall, must_be_locked: true }
+}
+
+test "a hall that's already saved opens with its walls and its time, in whichever order" {
+  tall = `{"left":630,"top":0,"right":690,"bottom":690}`
+  small = `{"left":900,"top":300,"right":990,"bottom":390}`
+  walls = each([tall, small], [small, tall])
+  rest = `"rug":{"left":0,"top":0,"right":1500,"bottom":780},"sofa":{"x":90,"y":510},"things":{}`
+  tab = open_job("My hall")
+  tab.store(
+    :local,
+    "hall",
+    `{"hall":{"walls":[`
+      + walls.join(",")
+      + "],"
+      + rest
+      + `,"must_be_locked":false},"best_tenths":15}`,
+  )
+
+  reload_to_build(tab)
+  expect best_time(tab) == "Best time 1.5 s" and tab.count(role(:alert)) == 0
+  expect pieces(tab)[..2].sorted()
+    == ["Wall from (630, 0) to (690, 690)", "Wall from (900, 300) to (990, 390)"]
 }
 
 test "two browser tabs share one hall, and neither undoes or times the other's" {

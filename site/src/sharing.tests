@@ -127,6 +127,29 @@ test "keeping a friend's hall is one change, which Undo takes back" {
   expect saved_hall(tab) == all_rug and best_time(tab) == "Best time 1.5 s"
 }
 
+fn keep_link(tab: BrowserTab, link: Str) {
+  follow(tab, link)
+  tab.click("Keep this hall")
+}
+
+test "keeping my own walls in another order isn't a change, and keeping fewer of them is" {
+  set_time_limit(2m)
+  tab = open_tab("/")
+  tab.set_frame_rate(20)
+  keep_link(tab, "/#hall=adraaYAZZZZZZZZcEkHnvaxx")
+  tab.click("Try it")
+  wait(2s)
+  keep_link(tab, "/#hall=adraaYAZZZZZZZZcvaxxEkHn")
+  expect best_time(tab) == "Best time 1.5 s" and tab.is_disabled("Undo")
+  reload_to_build(tab)
+  expect best_time(tab) == "Best time 1.5 s"
+
+  keep_link(tab, "/#hall=adraaYAZZZZZZZZbvaxx")
+  expect best_time(tab) == "No best time yet"
+  tab.click("Undo")
+  expect best_time(tab) == "Best time 1.5 s" and saved_hall(tab).walls.size == 2
+}
+
 test "finishing a friend's hall sets no best time, even if it's just like mine" {
   tab = open_hall(all_rug, best_tenths: 99)
   before = all_saved(tab)
