@@ -26,7 +26,7 @@ pub live is_unsaved = @kept.has_failed
 pub live was_unreadable = @kept.is_unreadable
 
 pub fn change_to(changed: Hall) {
-  if changed == @hall { return }
+  if changed.is_same_as(@hall) { return }
   var next = copy @kept.value
   @history.change(edit next, it => it.change_to(changed))
   save(next)
@@ -51,5 +51,5 @@ pub fn record_time(tried: Hall, tenths: Size) {
 
 // Undo mustn't erase what was built in another browser tab.
 fn follow_other_tab() {
-  if @latest != @hall { @history.clear() }
+  if @latest?.is_same_as(@hall) != true { @history.clear() }
 }

@@ -151,6 +151,17 @@ test "a hall that's already saved opens with its walls and its time, in whicheve
     == ["Wall from (630, 0) to (690, 690)", "Wall from (900, 300) to (990, 390)"]
 }
 
+test "if another browser tab saves my walls in another order, Undo and my try's time still count" {
+  walls = all_rug.walls + [block(900, 300, 990, 390)]
+  tab = open_hall(Plan { ..all_rug, walls, must_be_locked: true })
+  tab.click("Must be locked")
+  try_for(tab, 500ms)
+  tab.store(:local, "hall", json.encode(Kept { hall: Plan { ..all_rug, walls: walls.reversed() } }))
+  wait(2s)
+  tab.click("Back to building")
+  expect best_time(tab) == "Best time 1.5 s" and tab.is_enabled("Undo")
+}
+
 test "two browser tabs share one hall, and neither undoes or times the other's" {
   set_time_limit(2m)
   tab = open_hall(Plan { ..all_rug, must_be_locked: true })

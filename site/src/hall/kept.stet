@@ -19,7 +19,7 @@ pub fn Kept.change_to(edit self, hall: Hall) {
     @hall == hall and @best_tenths is none
   }
 
-  if hall != @hall { self = Kept { hall } }
+  if not hall.is_same_as(@hall) { self = Kept { hall } }
 }
 
 // Another browser tab may have changed the hall while `tried` was being played.
@@ -31,6 +31,6 @@ pub fn Kept.record_time(edit self, tried: Hall, tenths: Size) {
     @best_tenths == old @best_tenths
   }
 
-  if tried != @hall or (@best_tenths is some(best) and best <= tenths) { return }
+  if not tried.is_same_as(@hall) or (@best_tenths is some(best) and best <= tenths) { return }
   @best_tenths = tenths
 }

@@ -73,6 +73,14 @@ pub fn box_at(corner: Spot) -> Area {
   area(F64(corner.x), F64(corner.y), F64(corner.x + box_width), F64(corner.y + box_height))
 }
 
+// Compare halls with this. `==` also goes by the order in which their walls were drawn.
+pub fn Plan.is_same_as(self, other: Plan) -> Bool {
+  Plan { ..self, walls: other.walls } == other
+    and (@walls + other.walls).all(
+      wall => @walls.count(it => it == wall) == other.walls.count(it => it == wall)
+    )
+}
+
 // The first rule that the plan breaks.
 pub fn Plan.fault(self) -> Fault? {
   claim (result is none) == keeps_rules(self)

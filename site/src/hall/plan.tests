@@ -49,6 +49,17 @@ test "a thing's circle is in the room, and clear of the walls, the box and the o
   expect with_things(Things { cat: spot(300, 630) }).fault() == :thing_in_box(:cat)
 }
 
+test "the same walls in another order are the same hall, and other walls of the same shape aren't" {
+  (left, right) = (block(900, 300, 930, 330), block(930, 300, 960, 330))
+  hall = Plan { ..first_hall, walls: [left, right, left] }
+  expect hall.is_same_as(Plan { ..hall, walls: [right, left, left] })
+  others: List<List<Block>> = [[left, right], [left, right, right], [block(900, 300, 960, 330)]]
+  for walls in others {
+    expect not hall.is_same_as(Plan { ..hall, walls })
+      and not Plan { ..hall, walls }.is_same_as(hall)
+  }
+}
+
 test "a hall is read back from JSON, and one that breaks a rule isn't" {
   text = json.encode(with_things(Things { cat: spot(900, 720) }))
   expect json.try_decode<Hall>(text) == with_things(Things { cat: spot(900, 720) })
