@@ -5,6 +5,7 @@ import math { pi }
 import random
 import ./game/jobs { Job }
 import ./hall/plan { Hall, Plan, Things, block, first_hall, some_hall, spot }
+import ./loudness { Loudness, loudness_of }
 import ./referee { expect_fair_tick, expect_true_counts }
 import ./rules/vector { at }
 
@@ -262,4 +263,69 @@ test "a sofa and a ball lie still on twenty walls that are all in one place" {
   session.play([], 240)
   expect session.scene.churn < 0.5
   expect session.scene.placed[0].position.distance_to(at(750.0, 568.0)) < 0.1
+}
+
+fn Session.loudness(self) -> Loudness { loudness_of(@scene.gauges.air, @scene.churn) }
+
+// The furthest that any bead has gone between two scenes.
+fn longest_move(before: Scene, after: Scene) -> F64 {
+  moves = List.filled_by(500, i => before.beads[i].position.distance_to(after.beads[i].position))
+  moves.max() else panic("there are beads")
+}
+
+// Plays with no referee, and gives the loudest that each sound got.
+fn Session.listen(edit self, orders: [Order], ticks: Int) -> Loudness {
+  var most = Loudness {}
+  for tick in 0..ticks {
+    @scene = advance(edit @game, if tick == 0 { orders } else { [] }, 1, none)
+    now = @loudness()
+    most = Loudness {
+      rustle: max(most.rustle, now.rustle),
+      motor: max(most.motor, now.motor),
+      sigh: max(most.sigh, now.sigh),
+    }
+  }
+
+  most
+}
+
+test "a sofa that has lost beads and been locked doesn't rustle while it lies still" {
+  set_time_limit(10m)
+  seconds_held = each(3, 1, 2, 4, 5)
+  var session = Session(:cargo, 0)
+  _ = session.listen([], 120)
+  pouring = session.listen(
+    [:toggle_zipper, :press(at(540.0, 720.0)), :press(at(750.0, 30.0))],
+    60 * seconds_held,
+  )
+
+  _ = session.listen([:toggle_zipper, :let_go], 60)
+  expect pouring.rustle > 0.3 and session.listen([:toggle_pump], 60 * 30).motor == 1.0
+  for _ in 0..90 {
+    before = copy session.scene
+    heard = session.listen([], 60)
+    expect heard == Loudness {} or longest_move(before, session.scene) >= 1.0
+  }
+
+  expect session.listen([:toggle_pump], 60).sigh > 0.9
+}
+
+test "a soft sofa rustles as it's dropped, dragged, kneaded or spilled, even slowly" {
+  set_time_limit(2m)
+  var session = Session(:cargo, 0)
+  expect session.listen([], 60).rustle > 0.5
+  _ = session.listen([], 120)
+  expect session.listen([], 60) == Loudness {}
+
+  var spilling = copy session
+  expect spilling.listen([:toggle_zipper], 60).rustle > 0.1
+
+  // The hand goes 30 units a second.
+  (start, way) = each((at(540.0, 740.0), at(-0.5, 0.0)), (at(750.0, 700.0), at(0.5, 0.0)))
+  var rustling = 0
+  for tick in 0..180 {
+    if session.listen([:press(start + way * F64(tick))], 1).rustle > 0.0 { rustling += 1 }
+  }
+
+  expect rustling > 150
 }
