@@ -329,3 +329,25 @@ test "a soft sofa rustles as it's dropped, dragged, kneaded or spilled, even slo
 
   expect rustling > 150
 }
+
+test "whatever has been done to the sofa, a rustle means that a bead has just moved a whole unit" {
+  set_time_limit(5m)
+  seed = each(0..6 * rounds)
+  var session = Session([Job.cargo, Job.doorway, Job.pour][seed % 3], seed)
+  far_end = session.scene.cover[session.scene.cover.size * 13 / 20]
+  session.play([:toggle_zipper, :press(far_end), :press(at(500.0, -100.0))], session.rng.below(300))
+  session.play([:toggle_zipper], 40)
+  session.play_roughly(3, false)
+
+  // It's left alone, first with the pump switched one way and then the other.
+  var recent: List<Scene> = [session.scene]
+  for tick in 0..1200 {
+    heard = session.listen(if tick % 600 == 0 { [:let_go, :toggle_pump] } else { [] }, 1)
+    if recent.size == 30 {
+      earlier = recent.remove(0)
+      expect heard.rustle == 0.0 or longest_move(earlier, session.scene) >= 1.0
+    }
+
+    recent.push(session.scene)
+  }
+}
