@@ -20,6 +20,7 @@ pub data Scene {
   cover: List<Vector>,
   beads: List<Bead>,
   presses: List<Press>,
+  // This is 0 unless the beads can be seen to move.
   churn: F64,
   zip: Zipper,
   placed: List<Placed>,
@@ -75,7 +76,7 @@ export fn advance(edit engine: Engine, orders: [Order], ticks: u8, pointer: Vect
     cover: room.bag.cover,
     beads: room.bag.beads,
     presses: room.presses(),
-    churn: room.churn(),
+    churn: if room.is_stirring() { room.churn() } else { 0.0 },
     zip: room.zip,
     placed: room.placed(),
     palm: room.palm(),

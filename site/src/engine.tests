@@ -261,7 +261,7 @@ test "a sofa and a ball lie still on twenty walls that are all in one place" {
 
   var session = Session.at(:hall(hall), 0)
   session.play([], 240)
-  expect session.scene.churn < 0.5
+  expect session.game.current.room.churn() < 0.5
   expect session.scene.placed[0].position.distance_to(at(750.0, 568.0)) < 0.1
 }
 

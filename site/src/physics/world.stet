@@ -13,6 +13,7 @@ import ./shapes { Wall }
 import ./snags { Snags }
 import ./support { Part, Supports }
 import ./things { Placed, Thing }
+import ./trail { Trail }
 import ./zipper { Zipper }
 
 pub const ticks_a_second = 60
@@ -34,6 +35,7 @@ pub type World {
   closed_hand: Hand? = none,
   pointer: Vector = Vector {},
   neighbors: Neighbors = Neighbors(),
+  trail: Trail,
   // How many ticks the bag has refused at their first try, because they would have broken a rule.
   pub readonly refusals: Int = 0,
 }
@@ -60,6 +62,7 @@ pub fn World.new(walls: [Wall], bag_at: Vector, bead_count: Int, contents: [Plac
     walls,
     contents: contents.map(it => it.thing),
     bodies: knots + beads + contents.map(it => it.as_body()),
+    trail: Trail(positions(beads)),
   }
 }
 
@@ -135,6 +138,8 @@ pub fn World.churn(self) -> F64 {
   speeds.sum() / F64(beads.size)
 }
 
+pub fn World.is_stirring(self) -> Bool { @trail.is_stirring(@presses()) }
+
 // When the pump stops, the valve opens. An unzipped bag can't be pumped.
 pub fn World.set_pumping(edit self, is_pumping: Bool) {
   @air.is_pumping = is_pumping and @zip.is_closing
@@ -204,6 +209,7 @@ pub fn World.tick(edit self) {
     @try_with_snags(bodies_before, neighbors_before)
   }
 
+  @trail.add(@bead_places())
   @zip.pass(tick_time)
   @bag.set_zipped(@zip.is_shut())
 }

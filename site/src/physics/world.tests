@@ -24,7 +24,14 @@ fn part_filled(size: Int, kept: Int, loose: [Body] = []) -> World {
   sewing.Pattern { knots, beads } = sewing.pattern(at(600.0, 575.0 - 5.0 * F64(size).sqrt()), size)
   zip = Zipper(knots.size)
   bag = Bag.sewn(positions(knots), positions(beads[..kept]), zip.mouth()) else panic("they fit")
-  World { bag, zip, walls: [floor], contents: [], bodies: knots + beads[..kept] + loose }
+  World {
+    bag,
+    zip,
+    walls: [floor],
+    contents: [],
+    bodies: knots + beads[..kept] + loose,
+    trail: Trail(positions(beads[..kept])),
+  }
 }
 
 // Takes beads out of a new bag through its mouth, and stacks them leftward from `x`, which is
