@@ -37,3 +37,8 @@ pub fn is_leftover(press: PointerEvent) -> Bool {
     and 0.0 <= press.x + slip.x <= press.width
     and 0.0 <= press.y + slip.y <= press.height
 }
+
+// Such a press mustn't give the picture the keyboard either, or Space would then act on it.
+pub fn keep_focus_away(press: PointerEvent) {
+  if is_leftover(press) { press.prevent_default() }
+}

@@ -52,6 +52,7 @@ test "a double click or tap on anything that then goes does no more than a singl
   press_at(tab, x + rng.float() * 60.0 - 30.0, y + rng.float() * 30.0 - 15.0, is_touch)
   wait(200ms)
   expect saved_hall(tab) == all_rug and tab.count(role(:alert)) == 0
+  expect not tab.is_focused(css("#room"))
   if passing == :next_button {
     expect tab.texts(css("h2")) == ["Round the corner"] and tab.is_disabled("Take back")
   } else {

@@ -1,6 +1,7 @@
 // The picture of the room.
 import browser
 import ./clipboard { Stamp }
+import ./double_clicks
 import ./engine { Scene }
 import ./game/assignments { Assignment }
 import ./game/rooms { height, width }
@@ -64,6 +65,7 @@ pub view Stage(assignment: Assignment) {
       on.pointerup={pointing.lift(event)}
       on.pointercancel={pointing.lift(event)}
       on.pointerleave={pointing.leave()}
+      on.mousedown={double_clicks.keep_focus_away(event)}
       on.contextmenu={event.prevent_default()}
       on.keydown={pointing.press_key(event)}
     >

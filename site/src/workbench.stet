@@ -1,5 +1,6 @@
 // The picture of the player's hall while it's being built.
 import browser
+import ./double_clicks
 import ./drafting
 import ./engine
 import ./hall/pieces { pieces_of }
@@ -59,6 +60,7 @@ pub view Workbench() {
       on.pointerup={drafting.lift(event)}
       on.pointercancel={drafting.interrupt(event)}
       on.pointerleave={drafting.leave()}
+      on.mousedown={double_clicks.keep_focus_away(event)}
       on.contextmenu={event.prevent_default()}
       on.keydown={drafting.press_key(event)}
       on.keyup.tab={drafting.show_cursor()}
