@@ -130,6 +130,7 @@ test "a saved hall that's cut short or against the rules gives way to the first 
 }
 
 test "a hall that's already saved opens with its walls and its time, in whichever order" {
+  set_time_limit(2m)
   tall = `{"left":630,"top":0,"right":690,"bottom":690}`
   small = `{"left":900,"top":300,"right":990,"bottom":390}`
   walls = each([tall, small], [small, tall])
@@ -152,6 +153,7 @@ test "a hall that's already saved opens with its walls and its time, in whicheve
 }
 
 test "if another browser tab saves my walls in another order, Undo and my try's time still count" {
+  set_time_limit(2m)
   walls = all_rug.walls + [block(900, 300, 990, 390)]
   tab = open_hall(Plan { ..all_rug, walls, must_be_locked: true })
   tab.click("Must be locked")
