@@ -2,15 +2,15 @@ import math { tau }
 import test_tabs { BrowserTab, css, open_tab, role, wait }
 import ./game/jobs { Job }
 import ./helpers {
-  backdrop, color, counts, drag, fits_phone, hold_along, is_drawn, met_items, open_job, point,
-  pour_through_doorway,
+  backdrop, color, counts, drag, fits_phone, hold_along, is_dark, is_drawn, is_wall, met_items,
+  open_job, point, pour_through_doorway,
 }
 
 with test_tabs
 
 test "the first job is ticked off as it's done, and stays done after a reload" {
   set_time_limit(120s)
-  tab = open_job("Doorway")
+  tab = open_job(:doorway)
   expect is_drawn(tab, 320.0, 720.0) and not is_drawn(tab, 1200.0, 720.0)
   expect met_items(tab) == ["At least 450 beads inside", "Hands off"]
   expect not tab.is_visible("Job done!") and tab.count(css(".finished")) == 0
@@ -30,7 +30,7 @@ test "the first job is ticked off as it's done, and stays done after a reload" {
 
 test "finishing the last job that's left leads to free play" {
   set_time_limit(120s)
-  tab = open_job("Doorway")
+  tab = open_job(:doorway)
   tab.store(:local, "progress", `{"finished":["corner","cargo","on_end","arch","bridge","pour"]}`)
   pour_through_doorway(tab)
   expect tab.is_visible("All moved in!")
@@ -39,7 +39,7 @@ test "finishing the last job that's left leads to free play" {
 }
 
 test "Cargo, On end and Bridge ask for beads, and stay finished if they already were" {
-  tab = open_job("Doorway")
+  tab = open_job(:doorway)
   tab.store(:local, "progress", `{"finished":["cargo","on_end","bridge"]}`)
   tab.reload()
   for (label, own_items) in [("Cargo", 4), ("On end", 3), ("Bridge", 2)] {
@@ -76,7 +76,7 @@ fn blue_and_white(tab: BrowserTab) -> (Int, Int) {
 }
 
 test "lines between the beads show only under pressure, and the cover can hide them all" {
-  tab = open_job("Doorway")
+  tab = open_job(:doorway)
   (soft_blue, soft_white) = blue_and_white(tab)
   expect soft_blue == 0 and soft_white > 15
 
@@ -90,7 +90,7 @@ test "lines between the beads show only under pressure, and the cover can hide t
 }
 
 test "beads spill only once the zipper is open, and the box counts those that land in it" {
-  tab = open_job("Pour")
+  tab = open_job(:pour)
   drag(tab, [(320.0, 470.0), (600.0, 480.0)])
   expect counts(tab) == [500, 0, 500]
 
@@ -107,7 +107,7 @@ test "beads spill only once the zipper is open, and the box counts those that la
 }
 
 test "a heavy thing is drawn where it's dropped, and is ticked off" {
-  tab = open_job("Cargo")
+  tab = open_job(:cargo)
   ball = color(tab, 232.0, 258.0)
   expect ball.b > ball.r + 40
   drag(tab, [(250.0, 264.0), (750.0, 200.0)])
@@ -118,7 +118,7 @@ test "a heavy thing is drawn where it's dropped, and is ticked off" {
 
 // In Cargo it rests at (1245, 268), and its radius is 32.
 test "the kettlebell fills its circle, and its handle doesn't stick out" {
-  tab = open_job("Cargo")
+  tab = open_job(:cargo)
   for step in 0..24 {
     (across, down) = ((F64(step) * tau / 24.0).cos(), (F64(step) * tau / 24.0).sin())
     expect is_drawn(tab, 1245.0 + 28.0 * across, 268.0 + 28.0 * down)
@@ -130,7 +130,7 @@ test "the kettlebell fills its circle, and its handle doesn't stick out" {
 
 // In Cargo it rests at (115, 248), and its radius is 52.
 test "the pumpkin has a stem, which doesn't stick out of its circle" {
-  tab = open_job("Cargo")
+  tab = open_job(:cargo)
   stem = color(tab, 115.0, 216.0)
   expect (stem.r, stem.g, stem.b) == (77, 107, 53)
   for step in 0..48 {
@@ -140,16 +140,15 @@ test "the pumpkin has a stem, which doesn't stick out of its circle" {
   }
 }
 
-fn is_dark(rgb: (Int, Int, Int)) -> Bool { rgb.0 < 120 and rgb.1 < 120 and rgb.2 < 120 }
 fn is_teal(rgb: (Int, Int, Int)) -> Bool { rgb.2 > rgb.0 + 50 and rgb.0 < 100 }
 
 test "the walls and the goals are drawn where the jobs have them" {
-  tab = open_job("Doorway")
-  expect is_dark(backdrop(tab, 665.0, 630.0)) and not is_dark(backdrop(tab, 665.0, 675.0))
+  tab = open_job(:doorway)
+  expect is_wall(tab, 665.0, 630.0) and not is_wall(tab, 665.0, 675.0)
   expect is_teal(backdrop(tab, 889.0, 774.0)) and not is_teal(backdrop(tab, 600.0, 774.0))
 
   tab.click(role(:tab, "On end"))
-  expect not is_dark(backdrop(tab, 665.0, 630.0)) and is_teal(backdrop(tab, 905.0, 200.0))
+  expect not is_wall(tab, 665.0, 630.0) and is_teal(backdrop(tab, 905.0, 200.0))
 
   tab.click(role(:tab, "Arch"))
   expect is_dark(backdrop(tab, 1155.0, 734.0)) and not is_dark(backdrop(tab, 1155.0, 715.0))
@@ -162,7 +161,7 @@ fn tape_pixels(tab: BrowserTab) -> Int {
 }
 
 test "the zipper is drawn shut until it's opened" {
-  tab = open_job("Doorway")
+  tab = open_job(:doorway)
   tab.set_frame_rate(60)
   wait(100ms)
   shut = tape_pixels(tab)
@@ -174,7 +173,7 @@ test "the zipper is drawn shut until it's opened" {
 }
 
 test "restarting puts everything back, even in the middle of a drag" {
-  tab = open_job("Doorway")
+  tab = open_job(:doorway)
   tab.click("Open the zipper")
   hold_along(tab, [(100.0, 750.0), (400.0, 100.0)])
   expect counts(tab)[1] > 0
@@ -187,7 +186,7 @@ test "restarting puts everything back, even in the middle of a drag" {
 }
 
 test "an order to unzip that's still on its way doesn't open the next bag" {
-  tab = open_job("Doorway")
+  tab = open_job(:doorway)
   tab.press("z")
   if each(false, true) { tab.press("r") } else { tab.click(role(:tab, "Pour")) }
   wait(1s)
@@ -195,7 +194,7 @@ test "an order to unzip that's still on its way doesn't open the next bag" {
 }
 
 test "no other control or key opens the zipper" {
-  tab = open_job("Doorway")
+  tab = open_job(:doorway)
   for label in ["Pump out the air", "See inside", "Sound", "Open the valve"] {
     tab.click(label)
     wait(200ms)
@@ -211,7 +210,7 @@ test "no other control or key opens the zipper" {
 }
 
 test "the switches are remembered" {
-  tab = open_job("Doorway")
+  tab = open_job(:doorway)
   expect tab.is_checked("Sound") and tab.is_checked("See inside")
   tab.click("Sound")
   tab.reload()
@@ -222,7 +221,7 @@ test "the switches are remembered" {
 }
 
 test "the picture and the pump fit a phone, either way up" {
-  tab = open_job("Cargo")
+  tab = open_job(:cargo)
   (across, down) = each((390, 800), (844, 390), (1280, 720))
   tab.resize(across, down)
   expect not tab.overflows_horizontally(css("html"))
@@ -234,7 +233,7 @@ test "the picture and the pump fit a phone, either way up" {
 
 test "an upright phone shows the picture and both buttons without scrolling, in every job" {
   set_time_limit(2m)
-  tab = open_job("Doorway")
+  tab = open_job(:doorway)
   tab.resize(390, 800)
   for job in Job.all {
     tab.click(role(:tab, job.label))
@@ -252,7 +251,7 @@ test "the list of keys opens and closes" {
 
 test "random clicks and keys don't break the page" {
   set_time_limit(120s)
-  tab = open_job("Free play")
+  tab = open_job(:free_play)
   tab.run_random_steps(60)
   expect counts(tab)[2] == 500
 }

@@ -113,7 +113,7 @@ test "fingers that are on the buttons together each act once, as they lift" {
 }
 
 test "a mouse that's dragged off a button presses it only if it comes back" {
-  tab = open_job("Doorway")
+  tab = open_job(:doorway)
   comes_back = each(false, true)
   tab.hover(zipper_button)
   tab.pointer_down()
@@ -125,7 +125,7 @@ test "a mouse that's dragged off a button presses it only if it comes back" {
 }
 
 test "Enter that's held down on the zipper's button acts once" {
-  tab = open_job("Doorway")
+  tab = open_job(:doorway)
   tab.focus(zipper_button)
   tab.key_down("enter")
   tab.key_repeat("enter")
@@ -217,7 +217,7 @@ test "a finger that scrolls the controls from a button doesn't press it" {
 
 test "a nearly empty cover is pumped flat, and not locked rigid" {
   set_time_limit(2m)
-  tab = open_job("Cargo")
+  tab = open_job(:cargo)
   tab.press("z")
   hold_along(tab, [(520.0, 740.0), (500.0, -40.0)])
   expect becomes_true(10s, () => counts(tab)[0] < 50)

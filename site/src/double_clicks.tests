@@ -2,7 +2,9 @@ import random
 import test_tabs { BrowserTab, css, role, wait }
 import ./hall/link { link_to }
 import ./hall/plan { all_rug }
-import ./helpers { best_time, open_hall, pour_through_doorway, press_at, saved_hall }
+import ./helpers {
+  best_time, message, open_hall, pieces, pour_through_doorway, press_at, saved_hall,
+}
 
 with test_tabs
 
@@ -58,6 +60,41 @@ test "a double click or tap on anything that then goes does no more than a singl
   } else {
     expect best_time(tab) == "Best time 1.5 s" and tab.is_disabled("Undo")
   }
+}
+
+const tool_labels = [
+  "Wall", "Rug", "Move", "Remove", "Bowling ball", "Pumpkin", "Kettlebell", "Cat",
+]
+
+test "a double click or tap on Back to building edits nothing, and later presses all count" {
+  set_time_limit(3m)
+  is_touch = each(false, true)
+  tab = open_hall(all_rug, best_tenths: 15, has_touch: is_touch)
+  for tool in tool_labels {
+    tab.click(role(:radio, tool))
+    tab.click("Try it")
+    wait(2s)
+    for _ in 0..2 {
+      press_at(tab, 870.0, 90.0, is_touch)
+      wait(150ms)
+    }
+
+    expect tab.attribute("Build", "aria-pressed") == "true" and saved_hall(tab) == all_rug
+    expect best_time(tab) == "Best time 1.5 s" and tab.is_disabled("Undo") and message(tab) == ""
+  }
+
+  wait(850ms)
+  press_at(tab, 870.0, 90.0, is_touch)
+  expect pieces(tab).last() == "Cat at (870, 90)"
+  tab.click("Undo")
+  for x in [870.0, 1200.0] {
+    press_at(tab, x, 90.0, is_touch)
+    wait(150ms)
+  }
+
+  expect pieces(tab).last() == "Cat at (1200, 90)"
+  tab.click("Undo")
+  expect pieces(tab).last() == "Cat at (870, 90)"
 }
 
 test "a quick press counts if it's somewhere else, or if the one before was on the picture too" {

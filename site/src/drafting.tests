@@ -1,9 +1,9 @@
 import random
-import test_tabs { BrowserTab, css, open_tab, role, wait }
+import test_tabs { BrowserTab, css, role }
 import ./hall/plan { Plan, all_rug, block, first_hall }
 import ./helpers {
-  backdrop, best_time, color, drag, is_drawn, open_hall, open_job, open_with_touch, pieces, point,
-  press_at, reload_to_build, saved_hall, slide, touch, use_tool,
+  backdrop, best_time, color, drag, is_chalk, is_drawn, is_wall, message, open_build, open_hall,
+  open_page, open_with_touch, pieces, point, reload_to_build, saved_hall, slide, touch, use_tool,
 }
 
 with test_tabs
@@ -14,11 +14,8 @@ const first_pieces: List<Text> = [
   "Rug from (720, 0) to (1500, 780)",
 ]
 
-fn message(tab: BrowserTab) -> Text { tab.texts(role(:alert)).join(" ") }
-fn is_wall(tab: BrowserTab, x: F64, y: F64) -> Bool { backdrop(tab, x, y).0 < 120 }
-
 test "a wall is drawn on the grid and saved, and one with no width is refused" {
-  tab = open_job("My hall")
+  tab = open_build()
   expect pieces(tab) == first_pieces
   use_tool(tab, "Wall", (914.0, 436.0), to: (1046.0, 404.0))
   use_tool(tab, "Wall", (900.0, 200.0), to: (910.0, 350.0))
@@ -65,7 +62,7 @@ test "a wall may touch the box, and a refused or empty edit leaves the best time
 
 test "things go only where they fit, join the checklist, and are put back after a try" {
   set_time_limit(2m)
-  tab = open_job("My hall")
+  tab = open_build()
   for (tool, x, y, why) in [
     ("Pumpkin", 900.0, 750.0, "The pumpkin has to be wholly in the room."),
     ("Pumpkin", 900.0, 720.0, ""),
@@ -119,7 +116,7 @@ test "a finger builds, a second can't take over, and a canceled one adds nothing
 }
 
 test "Escape, leaving the window, or a change to the hall cancels a drag" {
-  tab = open_job("My hall")
+  tab = open_build()
   point(tab, 900.0, 390.0)
   tab.pointer_down()
   point(tab, 1050.0, 450.0)
@@ -158,8 +155,7 @@ fn step_tools(tab: BrowserTab, steps: Int) {
 
 test "a wall is made, moved and removed, and a thing is placed, with the keyboard alone" {
   set_time_limit(2m)
-  tab = open_tab("/")
-  tab.set_frame_rate(20)
+  tab = open_page()
   tab.press_in(role(:tab, "Doorway"), "end")
   tab_to(tab, css("#room"), "tab")
   expect tab.texts(css(".position")) == ["(750, 390)"]
@@ -184,7 +180,7 @@ test "a wall is made, moved and removed, and a thing is placed, with the keyboar
 }
 
 test "Escape or Tab cancels the keyboard's edit, and its cursor stays on the grid" {
-  tab = open_job("My hall")
+  tab = open_build()
   tab.press_in(css("#room"), "space")
   tab.press("right")
   press_times(tab, "down", 15)
@@ -201,7 +197,7 @@ fn is_red(tab: BrowserTab, x: F64, y: F64) -> Bool {
 }
 
 test "the picture previews an edit, in red if it would be refused, until it's canceled" {
-  tab = open_job("My hall")
+  tab = open_build()
   point(tab, 600.0, 300.0)
   tab.pointer_down()
   point(tab, 425.0, 485.0)
@@ -241,51 +237,14 @@ test "walls that meet or overlap have no edge between them, and the rug is marke
   for (x, y, across, down) in [
     (570, 420, 1, 0), (570, 600, 1, 0), (540, 450, 0, 1), (780, 450, 0, 1),
   ] {
-    expect 12.any_below(
-      i => backdrop(tab, F64(x + 2 * i * across), F64(y + 2 * i * down)) == (27, 112, 137)
-    )
+    expect 12.any_below(i => is_chalk(tab, F64(x + 2 * i * across), F64(y + 2 * i * down)))
   }
-}
-
-const tool_labels = [
-  "Wall", "Rug", "Move", "Remove", "Bowling ball", "Pumpkin", "Kettlebell", "Cat",
-]
-
-test "a double click or tap on Back to building edits nothing, and later presses all count" {
-  set_time_limit(3m)
-  is_touch = each(false, true)
-  tab = open_hall(all_rug, best_tenths: 15, has_touch: is_touch)
-  for tool in tool_labels {
-    tab.click(role(:radio, tool))
-    tab.click("Try it")
-    wait(2s)
-    for _ in 0..2 {
-      press_at(tab, 870.0, 90.0, is_touch)
-      wait(150ms)
-    }
-
-    expect tab.attribute("Build", "aria-pressed") == "true" and saved_hall(tab) == all_rug
-    expect best_time(tab) == "Best time 1.5 s" and tab.is_disabled("Undo") and message(tab) == ""
-  }
-
-  wait(850ms)
-  press_at(tab, 870.0, 90.0, is_touch)
-  expect pieces(tab).last() == "Cat at (870, 90)"
-  tab.click("Undo")
-  for x in [870.0, 1200.0] {
-    press_at(tab, x, 90.0, is_touch)
-    wait(150ms)
-  }
-
-  expect pieces(tab).last() == "Cat at (1200, 90)"
-  tab.click("Undo")
-  expect pieces(tab).last() == "Cat at (870, 90)"
 }
 
 test "random drags with every tool can all be undone, one at a time" {
   set_time_limit(3m)
   var rng = random.new(each(0..2))
-  tab = open_job("My hall")
+  tab = open_build()
   tools = ["Wall", "Wall", "Rug", "Move", "Move", "Remove", "Pumpkin", "Cat"]
   var seen: List<List<Text>> = [first_pieces]
   for _ in 0..30 {
@@ -312,7 +271,7 @@ test "random drags with every tool can all be undone, one at a time" {
 
 test "random clicks and keys don't break Build" {
   set_time_limit(2m)
-  tab = open_job("My hall")
+  tab = open_build()
   tab.run_random_steps(60)
   reload_to_build(tab)
   expect message(tab) == "" and pieces(tab).size >= 2

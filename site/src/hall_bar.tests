@@ -2,18 +2,18 @@ import json
 import test_tabs { BrowserTab, css, role, wait }
 import ./hall/kept { Kept }
 import ./hall/plan { Plan, all_rug, block }
-import ./helpers { backdrop, counts, is_drawn, met_items, open_hall, open_job }
+import ./helpers { backdrop, counts, is_chalk, is_drawn, is_wall, met_items, open_build, open_hall }
 
 with test_tabs
 
 test "My hall is the last tab, and opens in Build, where nothing falls" {
-  tab = open_job("My hall")
+  tab = open_build()
   expect tab.texts(role(:tab)).last() == "My hall"
   expect tab.attribute("Build", "aria-pressed") == "true" and not tab.is_visible("Restart")
   for key in ["r", "z", "p"] { tab.press(key) }
   wait(1s)
   expect tab.attribute("Build", "aria-pressed") == "true" and is_drawn(tab, 300.0, 540.0)
-  expect backdrop(tab, 660.0, 675.0).0 < 120 and backdrop(tab, 660.0, 705.0).0 > 200
+  expect is_wall(tab, 660.0, 675.0) and backdrop(tab, 660.0, 705.0).0 > 200
 
   tab.click("Try it")
   wait(2s)
@@ -28,7 +28,7 @@ test "My hall is the last tab, and opens in Build, where nothing falls" {
 
 test "the first hall isn't done if it's left alone, and Restart starts its clock again" {
   set_time_limit(2m)
-  tab = open_job("My hall")
+  tab = open_build()
   tab.click("Try it")
   wait(10s)
   expect tab.texts(css(".job li"))
@@ -44,7 +44,7 @@ test "the first hall isn't done if it's left alone, and Restart starts its clock
 // Which places along the middle of "Sofa goes here" are the teal of its letters.
 fn lettering(tab: BrowserTab) -> List<Bool> {
   wait(100ms)
-  List.filled_by(50, i => backdrop(tab, 600.0 + F64(i) * 6.0, 546.0) == (27, 112, 137))
+  List.filled_by(50, i => is_chalk(tab, 600.0 + F64(i) * 6.0, 546.0))
 }
 
 test "a wall hides none of the rug's words, in Build or in a try" {
@@ -55,7 +55,7 @@ test "a wall hides none of the rug's words, in Build or in a try" {
 
   hall = each(all_rug, Plan { ..all_rug, walls: [block(570, 480, 930, 600)] })
   tab.store(:local, "hall", json.encode(Kept { hall }))
-  expect lettering(tab) == with_no_wall and backdrop(tab, 660.0, 585.0).0 < 120
+  expect lettering(tab) == with_no_wall and is_wall(tab, 660.0, 585.0)
   tab.click("Try it")
-  expect lettering(tab) == with_no_wall and backdrop(tab, 660.0, 585.0).0 < 120
+  expect lettering(tab) == with_no_wall and is_wall(tab, 660.0, 585.0)
 }

@@ -1,27 +1,55 @@
 // The page tests name places in the room's own units, whatever size it's shown at.
 import json
-import test_tabs { BrowserTab, TestColor, css, open_blank_tab, open_tab, role, wait }
+import test_tabs { BrowserTab, TestColor, css, open_blank_tab, role, wait }
+import ./game/jobs { Job }
 import ./hall/kept { Kept }
 import ./hall/plan { Hall, first_hall }
 
 fn scale_of(tab: BrowserTab) -> F64 { tab.bounding_box(css("#room")).width / 1500.0 }
 
-// Opens the page at a job, and waits for the sofa to settle.
-pub fn open_job(label: Str) -> BrowserTab {
-  tab = open_tab("/")
+// Every frame has to be drawn, so a low rate keeps the tests quick.
+pub fn open_page(address: Str = "/", saved: Kept? = none, has_touch: Bool = false) -> BrowserTab {
+  tab = open_blank_tab()
+  if has_touch { tab.add_touch_screen() }
+  if saved is some(kept) { tab.store(:local, "hall", json.encode(kept)) }
+  tab.visit(address)
   tab.set_frame_rate(20)
-  tab.click(role(:tab, label))
+  tab
+}
+
+// Opens the page at a job, and waits for the sofa to settle.
+pub fn open_job(job: Job) -> BrowserTab {
+  tab = open_page()
+  tab.click(role(:tab, job.label))
   wait(2s)
   tab
 }
 
+// Opens Doorway on a touch screen, and waits for the sofa to settle.
 pub fn open_with_touch() -> BrowserTab {
-  tab = open_blank_tab()
-  tab.add_touch_screen()
-  tab.visit("/")
-  tab.set_frame_rate(20)
+  tab = open_page(has_touch: true)
   wait(2s)
   tab
+}
+
+// Opens Build without saving a hall, and waits long enough to show anything that happens by itself.
+pub fn open_build() -> BrowserTab {
+  tab = open_page()
+  tab.click(role(:tab, "My hall"))
+  wait(2s)
+  tab
+}
+
+// Opens Build in a browser that has saved this hall.
+pub fn open_hall(hall: Hall, best_tenths: Size? = none, has_touch: Bool = false) -> BrowserTab {
+  tab = open_page(saved: Kept { hall, best_tenths }, has_touch: has_touch)
+  tab.click(role(:tab, "My hall"))
+  tab
+}
+
+pub fn reload_to_build(tab: BrowserTab) {
+  tab.reload()
+  tab.click(role(:tab, "My hall"))
 }
 
 pub fn point(tab: BrowserTab, x: F64, y: F64) {
@@ -83,6 +111,18 @@ pub fn backdrop(tab: BrowserTab, x: F64, y: F64) -> (Int, Int, Int) {
   (found.r, found.g, found.b)
 }
 
+pub fn is_dark(rgb: (Int, Int, Int)) -> Bool { rgb.0 < 120 and rgb.1 < 120 and rgb.2 < 120 }
+
+// A wall is dark, and what's behind the walls is pale. A color that's neither fails the test.
+pub fn is_wall(tab: BrowserTab, x: F64, y: F64) -> Bool {
+  found = backdrop(tab, x, y)
+  expect is_dark(found) or found.0 > 120
+  is_dark(found)
+}
+
+// Whether the house has the teal of a rug's outline and its words here.
+pub fn is_chalk(tab: BrowserTab, x: F64, y: F64) -> Bool { backdrop(tab, x, y) == (27, 112, 137) }
+
 // Whether the sofa, a thing or the hand is drawn here.
 pub fn is_drawn(tab: BrowserTab, x: F64, y: F64) -> Bool { color(tab, x, y).a == 255 }
 
@@ -107,22 +147,6 @@ pub fn fits_phone(tab: BrowserTab) -> Bool {
     and not tab.overflows_horizontally(css("html"))
 }
 
-// Opens Build in a browser that has saved this hall.
-pub fn open_hall(hall: Hall, best_tenths: Size? = none, has_touch: Bool = false) -> BrowserTab {
-  tab = open_blank_tab()
-  if has_touch { tab.add_touch_screen() }
-  tab.store(:local, "hall", json.encode(Kept { hall, best_tenths }))
-  tab.visit("/")
-  tab.set_frame_rate(20)
-  tab.click(role(:tab, "My hall"))
-  tab
-}
-
-pub fn reload_to_build(tab: BrowserTab) {
-  tab.reload()
-  tab.click(role(:tab, "My hall"))
-}
-
 pub fn saved_hall(tab: BrowserTab) -> Hall {
   json.decode<Kept>(tab.stored(:local, "hall") else return first_hall).hall
 }
@@ -139,3 +163,5 @@ pub fn use_tool(tab: BrowserTab, tool: Str, from: (F64, F64), to: (F64, F64)? = 
 }
 
 pub fn pieces(tab: BrowserTab) -> List<Text> { tab.texts(css(".pieces li")) }
+
+pub fn message(tab: BrowserTab) -> Text { tab.texts(role(:alert)).join(" ") }

@@ -1,8 +1,9 @@
 import json
-import test_tabs { BrowserTab, css, open_tab, role, wait }
+import test_tabs { BrowserTab, css, role, wait }
 import ./hall/plan { Plan, all_rug, block }
 import ./helpers {
-  best_time, met_items, open_hall, open_job, pieces, point, reload_to_build, saved_hall,
+  best_time, met_items, open_build, open_hall, open_page, pieces, point, reload_to_build,
+  saved_hall,
 }
 
 with test_tabs
@@ -15,7 +16,7 @@ fn try_for(tab: BrowserTab, time: Duration) {
 }
 
 test "the first hall has the switch off, no best time and nothing to undo, and saves nothing" {
-  tab = open_job("My hall")
+  tab = open_build()
   expect not tab.is_checked("Must be locked") and tab.is_disabled("Undo")
   expect best_time(tab) == no_best and tab.count(role(:alert)) == 0
   expect tab.stored_keys(:local).is_empty()
@@ -106,7 +107,7 @@ test "a saved hall that's cut short or against the rules gives way to the first 
   set_time_limit(2m)
   good = json.encode(Kept { hall: Plan { ..all_rug, must_be_locked: true }, best_tenths: 15 })
   wall = json.encode(block(630, 0, 690, 690))
-  tab = open_job("My hall")
+  tab = open_build()
   for bad in [
     good[..good.size - 1],
     "",
@@ -135,7 +136,7 @@ test "a hall that's already saved opens with its walls and its time, in whicheve
   small = `{"left":900,"top":300,"right":990,"bottom":390}`
   walls = each([tall, small], [small, tall])
   rest = `"rug":{"left":0,"top":0,"right":1500,"bottom":780},"sofa":{"x":90,"y":510},"things":{}`
-  tab = open_job("My hall")
+  tab = open_build()
   tab.store(
     :local,
     "hall",
@@ -167,8 +168,7 @@ test "if another browser tab saves my walls in another order, Undo and my try's 
 test "two browser tabs share one hall, and neither undoes or times the other's" {
   set_time_limit(2m)
   tab = open_hall(Plan { ..all_rug, must_be_locked: true })
-  other = open_tab("/")
-  other.set_frame_rate(20)
+  other = open_page()
   other.click(role(:tab, "My hall"))
   tab.click("Must be locked")
 

@@ -5,7 +5,7 @@ import ./helpers { open_job }
 with test_tabs
 
 test "a second press undoes the first, even if no frame comes between them" {
-  tab = open_job("Doorway")
+  tab = open_job(:doorway)
   key = each("z", "p")
   tab.press(key)
   tab.press(key)
@@ -16,7 +16,7 @@ test "a second press undoes the first, even if no frame comes between them" {
 test "the zipper and the pump follow every press, however the frames fall between them" {
   set_time_limit(2m)
   var rng = random.new(each(0..3))
-  tab = open_job("Doorway")
+  tab = open_job(:doorway)
   var is_zipped = true, is_pumping = false
   for _ in 0..10 {
     for _ in 0..=rng.below(4) {

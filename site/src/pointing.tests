@@ -6,7 +6,7 @@ import ./helpers {
 with test_tabs
 
 test "a drag that starts in the air is a fist, which dents the sofa" {
-  tab = open_job("Cargo")
+  tab = open_job(:cargo)
   expect is_drawn(tab, 750.0, 640.0)
   hold_along(tab, [(750.0, 450.0), (750.0, 730.0)])
   glove = color(tab, 750.0, 712.0)
@@ -14,7 +14,7 @@ test "a drag that starts in the air is a fist, which dents the sofa" {
 }
 
 test "a drag goes on outside the picture, and ends there" {
-  tab = open_job("Doorway")
+  tab = open_job(:doorway)
   hold_along(tab, [(320.0, 700.0), (320.0, -40.0)])
   expect is_holding(tab) and is_drawn(tab, 320.0, 200.0)
   tab.pointer_up()
@@ -22,7 +22,7 @@ test "a drag goes on outside the picture, and ends there" {
 }
 
 test "leaving the window lets go" {
-  tab = open_job("Doorway")
+  tab = open_job(:doorway)
   hold_along(tab, [(320.0, 700.0), (320.0, 600.0)])
   expect is_holding(tab)
   tab.hide()
@@ -31,7 +31,7 @@ test "leaving the window lets go" {
 }
 
 test "the right button doesn't grab" {
-  tab = open_job("Doorway")
+  tab = open_job(:doorway)
   tab.right_click(css("#room"))
   expect not is_holding(tab)
 }
@@ -51,7 +51,7 @@ test "a second finger can't take the hand from the first, and a canceled touch l
 }
 
 test "the keyboard lifts the sofa, and locks it in the air" {
-  tab = open_job("Doorway")
+  tab = open_job(:doorway)
   tab.press_in(css("#room"), "space")
   for _ in 0..15 { tab.press("up") }
   wait(1.5s)
@@ -65,7 +65,7 @@ test "the keyboard lifts the sofa, and locks it in the air" {
 }
 
 test "a shortcut that's held down acts once, and the pump's does nothing to an open bag" {
-  tab = open_job("Doorway")
+  tab = open_job(:doorway)
   tab.key_down("z")
   wait(200ms)
   tab.key_repeat("z")
@@ -80,7 +80,7 @@ test "a shortcut that's held down acts once, and the pump's does nothing to an o
 }
 
 test "the ring that shows what would be gripped follows the pointer" {
-  tab = open_job("Cargo")
+  tab = open_job(:cargo)
   expect not is_drawn(tab, 1245.0 + 39.0, 268.0)
   point(tab, 1230.0, 270.0)
   wait(200ms)

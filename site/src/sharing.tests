@@ -1,7 +1,7 @@
-import test_tabs { BrowserTab, css, open_tab, role, wait }
+import test_tabs { BrowserTab, css, role, wait }
 import ./hall/plan { Plan, Things, all_rug, block, first_hall, spot }
 import ./helpers {
-  backdrop, best_time, fits_phone, is_drawn, open_hall, reload_to_build, saved_hall,
+  best_time, fits_phone, is_drawn, is_wall, open_hall, open_page, reload_to_build, saved_hall,
 }
 
 with test_tabs
@@ -65,7 +65,7 @@ test "a link plays a friend's hall at once, and leaves mine as it was" {
       "Locked rigid", "All of the sofa on the rug", "Bowling ball", "Pumpkin", "Kettlebell",
       "At least 450 beads inside", "Hands off",
     ]
-    expect backdrop(tab, 975.0, 420.0).0 < 120 and is_drawn(tab, 900.0, 720.0)
+    expect is_wall(tab, 975.0, 420.0) and is_drawn(tab, 900.0, 720.0)
     tab.click(again)
     wait(100ms)
   }
@@ -74,7 +74,7 @@ test "a link plays a friend's hall at once, and leaves mine as it was" {
   expect (tab.copied() else "").ends_with(friends_link)
   tab.click("Build")
   expect best_time(tab) == "Best time 1.5 s" and tab.is_disabled("Undo")
-  expect backdrop(tab, 975.0, 420.0).0 > 120 and all_saved(tab) == before
+  expect not is_wall(tab, 975.0, 420.0) and all_saved(tab) == before
 }
 
 test "a try of any hall with things says what they're for, and no other try does" {
@@ -95,8 +95,7 @@ test "a try of any hall with things says what they're for, and no other try does
 
 test "a visit outlasts a reload, until it's ended in any way" {
   set_time_limit(2m)
-  tab = open_tab(friends_link)
-  tab.set_frame_rate(20)
+  tab = open_page(address: friends_link)
   tab.reload()
   expect title(tab) == "A friend's hall"
   way_out = each("Build", "Keep this hall", role(:tab, "Arch"))
@@ -134,8 +133,7 @@ fn keep_link(tab: BrowserTab, link: Str) {
 
 test "keeping my own walls in another order isn't a change, and keeping fewer of them is" {
   set_time_limit(2m)
-  tab = open_tab("/")
-  tab.set_frame_rate(20)
+  tab = open_page()
   keep_link(tab, "/#hall=adraaYAZZZZZZZZcEkHnvaxx")
   tab.click("Try it")
   wait(2s)

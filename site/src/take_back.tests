@@ -27,7 +27,7 @@ fn pump_words(tab: BrowserTab) -> List<Text> {
 
 test "Take back is disabled until a grab, puts the sofa back, and is then disabled again" {
   set_time_limit(2m)
-  tab = open_job("Doorway")
+  tab = open_job(:doorway)
   before = outline(tab)
   tab.press("b")
   expect not can_take_back(tab) and outline(tab) == before
@@ -42,7 +42,7 @@ test "Take back is disabled until a grab, puts the sofa back, and is then disabl
 }
 
 test "the keys still work once Take back has disabled itself under the focus" {
-  tab = open_job("Doorway")
+  tab = open_job(:doorway)
   drag(tab, [(1100.0, 300.0)])
   tab.press_in("Take back", "enter")
   expect not can_take_back(tab)
@@ -52,7 +52,7 @@ test "the keys still work once Take back has disabled itself under the focus" {
 
 test "the pump goes back to how it was before the grab" {
   set_time_limit(2m)
-  tab = open_job("Free play")
+  tab = open_job(:free_play)
   hold_along(tab, [(560.0, 700.0), (560.0, 200.0)])
   tab.press("p")
   wait(2.2s)
@@ -76,7 +76,7 @@ test "the pump goes back to how it was before the grab" {
 
 test "B ends a drag with the mouse, even one that moves on before the next frame" {
   set_time_limit(2m)
-  tab = open_job("Doorway")
+  tab = open_job(:doorway)
   before = outline(tab)
   hold_along(tab, [(400.0, 700.0), (400.0, 200.0)])
   tab.press("b")
@@ -114,7 +114,7 @@ test "a second finger's tap ends the first finger's drag" {
 
 test "B opens a hand that Space closed, and the next Space closes it, however soon it comes" {
   set_time_limit(2m)
-  tab = open_job("Doorway")
+  tab = open_job(:doorway)
   tab.press_in(css("#room"), "space")
   for _ in 0..15 { tab.press("up") }
   wait(1.5s)
@@ -128,7 +128,7 @@ test "B opens a hand that Space closed, and the next Space closes it, however so
 }
 
 test "a grab is taken back even if no frame has shown it yet" {
-  tab = open_job("Doorway")
+  tab = open_job(:doorway)
   hold_along(tab, [(400.0, 700.0)])
   tab.press("b")
   expect not is_holding(tab) and not can_take_back(tab)
@@ -136,7 +136,7 @@ test "a grab is taken back even if no frame has shown it yet" {
 
 test "after a spill Take back is disabled, and B leaves the drag alone" {
   set_time_limit(2m)
-  tab = open_job("Doorway")
+  tab = open_job(:doorway)
   hold_along(tab, [(320.0, 700.0), (320.0, 600.0)])
   expect can_take_back(tab)
   tab.press("z")
