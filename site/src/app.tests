@@ -28,6 +28,20 @@ test "the first job is ticked off as it's done, and stays done after a reload" {
   expect tab.count(css(".finished")) == 1 and tab.is_visible(role(:tab, "Doorway (done)"))
 }
 
+test "Next skips the jobs that are finished, and a job's own tab doesn't restart it" {
+  set_time_limit(120s)
+  tab = open_job(:doorway)
+  tab.store(:local, "progress", `{"finished":["corner","cargo"]}`)
+  pour_through_doorway(tab)
+  stamp = css(".stamp strong, .stamp button")
+  expect tab.texts(stamp) == ["Job done!", "Next: Stand it on end"]
+
+  tab.click(role(:tab, "Doorway (done)"))
+  wait(1s)
+  expect tab.texts(stamp) == ["Job done!", "Next: Stand it on end"]
+  expect is_drawn(tab, 1200.0, 720.0) and not is_drawn(tab, 320.0, 720.0)
+}
+
 test "finishing the last job that's left leads to free play" {
   set_time_limit(120s)
   tab = open_job(:doorway)

@@ -1,7 +1,7 @@
 import random
 import test_tabs { BrowserTab, becomes_true, css, wait }
 import ./helpers {
-  counts, hold_along, is_drawn, is_holding, open_job, open_with_touch, slide, touch,
+  counts, hold_along, is_drawn, is_holding, met_items, open_job, open_with_touch, slide, touch,
 }
 
 with test_tabs
@@ -213,6 +213,18 @@ test "a finger that scrolls the controls from a button doesn't press it" {
   wait(200ms)
   expect tab.bounding_box(button).y < before - 20.0
   expect tab.is_visible("Open the zipper") and tab.is_visible("Soft")
+}
+
+test "a closing zipper can be opened or pumped at once, but isn't Zipped up until it's shut" {
+  tab = open_job(:pour)
+  tab.click("Open the zipper")
+  wait(200ms)
+  tab.click("Zip it up")
+  wait(200ms)
+  expect tab.texts(zipper_button) == ["Open the zipper"] and tab.is_enabled("Pump out the air")
+  expect not met_items(tab).has("Zipped up")
+  wait(800ms)
+  expect met_items(tab).has("Zipped up")
 }
 
 test "a nearly empty cover is pumped flat, and not locked rigid" {

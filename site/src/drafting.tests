@@ -3,7 +3,8 @@ import test_tabs { BrowserTab, css, role }
 import ./hall/plan { Plan, all_rug, block, first_hall }
 import ./helpers {
   backdrop, best_time, color, drag, is_chalk, is_drawn, is_wall, message, open_build, open_hall,
-  open_page, open_with_touch, pieces, point, reload_to_build, saved_hall, slide, touch, use_tool,
+  open_page, open_with_touch, pieces, point, press_times, reload_to_build, saved_hall, slide,
+  tab_to, touch, use_tool,
 }
 
 with test_tabs
@@ -134,16 +135,25 @@ test "Escape, leaving the window, or a change to the hall cancels a drag" {
   expect pieces(tab) == first_pieces and message(tab) == ""
 }
 
-fn press_times(tab: BrowserTab, key: Str, times: Int) {
-  for _ in 0..times { tab.press(key) }
-}
-
-fn tab_to(tab: BrowserTab, target: Str, key: Str) {
-  for _ in 0..12 {
-    if not tab.is_focused(target) { tab.press(key) }
+test "the keys leave the mouse's drag alone, and the right button does nothing" {
+  tab = open_build()
+  point(tab, 900.0, 390.0)
+  tab.pointer_down()
+  point(tab, 1050.0, 450.0)
+  expect tab.is_focused(css("#room"))
+  for key in ["right", "down", "space", "enter"] {
+    tab.press(key)
+    expect tab.texts(css(".position")) == ["Wall from (900, 390) to (1050, 450)"]
+    expect pieces(tab) == first_pieces
   }
 
-  expect tab.is_focused(target)
+  tab.pointer_up()
+  expect saved_hall(tab).walls == first_hall.walls + [block(900, 390, 1050, 450)]
+
+  tab.click("Undo")
+  tab.click(role(:radio, "Cat"))
+  tab.right_click(css("#room"))
+  expect pieces(tab) == first_pieces and message(tab) == "" and tab.is_disabled("Undo")
 }
 
 // The tools are radio buttons, so the arrow keys go from one to the next.

@@ -1,7 +1,7 @@
 import json
 import test_tabs { BrowserTab, css, role, wait }
 import ./hall/kept { Kept }
-import ./hall/plan { Plan, all_rug, block }
+import ./hall/plan { Plan, all_rug, block, first_hall }
 import ./helpers { backdrop, counts, is_chalk, is_drawn, is_wall, met_items, open_build, open_hall }
 
 with test_tabs
@@ -58,4 +58,18 @@ test "a wall hides none of the rug's words, in Build or in a try" {
   expect lettering(tab) == with_no_wall and is_wall(tab, 660.0, 585.0)
   tab.click("Try it")
   expect lettering(tab) == with_no_wall and is_wall(tab, 660.0, 585.0)
+}
+
+test "a rug has its words only if it's wide enough and high enough, in Build and in a try" {
+  set_time_limit(2m)
+  (right, bottom, has_words) = each((1170, 360, true), (1140, 360, false), (1170, 330, false))
+  tab = open_hall(Plan { ..first_hall, rug: block(900, 300, right, bottom) })
+
+  // The words would be just above the rug's middle.
+  y = F64(300 + bottom) / 2.0 - 6.0
+  for mode in ["Build", "Try it"] {
+    tab.click(mode)
+    wait(100ms)
+    expect 35.any_below(i => is_chalk(tab, 915.0 + F64(i) * 6.0, y)) == has_words
+  }
 }

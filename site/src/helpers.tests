@@ -101,6 +101,18 @@ pub fn pour_through_doorway(tab: BrowserTab) {
   wait(2s)
 }
 
+pub fn press_times(tab: BrowserTab, key: Str, times: Int) {
+  for _ in 0..times { tab.press(key) }
+}
+
+pub fn tab_to(tab: BrowserTab, target: Str, key: Str) {
+  for _ in 0..12 {
+    if not tab.is_focused(target) { tab.press(key) }
+  }
+
+  expect tab.is_focused(target)
+}
+
 pub fn color(tab: BrowserTab, x: F64, y: F64) -> TestColor {
   tab.color_at(css(".moving"), x * scale_of(tab), y * scale_of(tab))
 }

@@ -4,7 +4,7 @@ import ./hall/link { link_to }
 import ./hall/plan { all_rug, first_hall }
 import ./helpers {
   best_time, counts, drag, hold_along, is_drawn, is_holding, open_hall, open_job, open_with_touch,
-  point, slide, touch,
+  point, press_times, slide, touch,
 }
 
 with test_tabs
@@ -116,7 +116,7 @@ test "B opens a hand that Space closed, and the next Space closes it, however so
   set_time_limit(2m)
   tab = open_job(:doorway)
   tab.press_in(css("#room"), "space")
-  for _ in 0..15 { tab.press("up") }
+  press_times(tab, "up", 15)
   wait(1.5s)
   expect is_holding(tab) and is_drawn(tab, 320.0, 300.0)
   tab.press("b")
