@@ -5,7 +5,7 @@ import ./play
 import ./tap_button { TapButton }
 
 live air = play.gauges.air
-live is_zipped = play.gauges.is_zipped
+live is_zipper_open = play.gauges.is_zipper_open
 live vacuum_percent = (@air.vacuum * 100.0).round().to_int_clamped(0, 100)
 
 table feel_of(is_pumping: Bool, percent: Int, inside: Int) -> Str {
@@ -35,8 +35,8 @@ pub view Pump() {
         <small>"Vacuum " <span class="reading">"{@vacuum_percent}%"</span></small>
       </p>
     </div>
-    <TapButton class="primary" disabled={not @is_zipped} on.press={toggle_pump()}>
-      if not @is_zipped {
+    <TapButton class="primary" disabled={@is_zipper_open} on.press={toggle_pump()}>
+      if @is_zipper_open {
         "Zip it up to pump"
       } else if @air.is_pumping {
         <Icon name={icons.wind}/>"Open the valve"
@@ -55,7 +55,7 @@ pub view Beads() {
       <div><dt>"Beads"</dt><dd>{play.gauges.inside + play.gauges.spilled}</dd></div>
     </dl>
     <TapButton on.press={play.toggle_zipper()}>
-      if @is_zipped { "Open the zipper" } else { "Zip it up" }
+      if @is_zipper_open { "Zip it up" } else { "Open the zipper" }
     </TapButton>
   </section>
 }

@@ -180,24 +180,24 @@ test "each press of either button acts once, and nothing else does, with or with
   if is_held { hold_sofa_up(tab) }
   var turns = Gesture.all.flat_map(it => [(it, pump_button), (it, zipper_button)])
   rng.shuffle(edit turns)
-  var is_shut = true, is_pumping = false
+  var is_open = false, is_pumping = false
   for (gesture, button) in turns {
     // A disabled button can be touched, but a test can't click it or give it the focus.
-    if button == pump_button and not is_shut and gesture is :click | :enter | :space {
+    if button == pump_button and is_open and gesture is :click | :enter | :space {
       tab.press("z")
-      is_shut = true
+      is_open = false
       wait(100ms)
     }
 
     perform(tab, gesture, button, [(0.0, -1.0), (0.0, 1.0), (-1.0, 0.0), (1.0, 0.0)][rng.below(4)])
     if gesture.is_press {
-      is_pumping = button == pump_button and is_shut and not is_pumping
-      if button == zipper_button { is_shut = not is_shut }
+      is_pumping = button == pump_button and not is_open and not is_pumping
+      if button == zipper_button { is_open = not is_open }
     }
 
     expect is_holding(tab) == (is_held and gesture != :canceled)
     shown = (gesture, tab.is_visible("Open the zipper"), tab.is_visible("Open the valve"))
-    expect shown == (gesture, is_shut, is_pumping)
+    expect shown == (gesture, not is_open, is_pumping)
     if is_held and gesture == :canceled { hold_sofa_up(tab) }
   }
 }

@@ -33,7 +33,8 @@ pub data Scene {
 // What the controls show.
 pub data Gauges {
   air: Air = Air {},
-  is_zipped: Bool = true,
+  // This is false as soon as it starts closing, though beads can pass until it's shut.
+  is_zipper_open: Bool = false,
   inside: Int = bead_count,
   spilled: Int = 0,
   in_carton: Int = 0,
@@ -46,7 +47,7 @@ pub data Gauges {
 
 export fn start(assignment: Assignment) -> Engine {
   // Every job and every hall starts with the zipper shut.
-  claim result.current.room.bag.is_zipped and not result.current.room.bag.was_ever_opened
+  claim result.current.room.bag.is_shut and not result.current.room.bag.was_ever_opened
 
   Engine { current: Attempt(assignment) }
 }
@@ -63,9 +64,12 @@ export fn advance(edit engine: Engine, orders: [Order], ticks: u8, pointer: Vect
   claim result.beads.size == 500 and result.gauges.inside + result.gauges.spilled == 500
   claim result.gauges.inside == result.beads.count(it => encloses(result.cover, it.position))
 
-  // Whatever else the player does, a zipped bag stays sealed until there's an order to unzip it.
+  // Whatever else the player does, a shut bag stays sealed until there's an order to unzip it.
   claim unzips or stays_sealed(before, engine.current.room.bag)
-  claim if before.is_zipped and not unzips { result.gauges.is_zipped and result.zip.is_shut() }
+  claim if before.is_shut and not unzips {
+    not result.gauges.is_zipper_open and result.zip.is_shut()
+  }
+
   claim if not before.was_ever_opened and not unzips { result.gauges.inside == 500 }
 
   for order in orders { engine.current.obey(order) }
@@ -89,7 +93,7 @@ fn gauges_of(current: Attempt) -> Gauges {
   room = current.room
   Gauges {
     air: room.air,
-    is_zipped: room.zip.is_closing,
+    is_zipper_open: room.zip.is_open,
     inside: room.bag.inside_count(),
     spilled: room.bag.spilled_count(),
     in_carton: spilled_into(room, carton),

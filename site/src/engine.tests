@@ -73,7 +73,7 @@ test "rough play in every room spills nothing from a zipped bag" {
   job = each(Job.all)
   var session = Session(job, 100 * each(0..rounds) + Int(job))
   session.play_roughly(14, false)
-  expect session.scene.gauges.is_zipped and session.scene.gauges.inside == 500
+  expect not session.scene.gauges.is_zipper_open and session.scene.gauges.inside == 500
 }
 
 test "rough play in every room spills beads only through the zipper" {
@@ -90,7 +90,7 @@ fn Session.expect_take_back(edit self, before: Scene?) {
   now = copy @scene
   is_allowed = before is some(it)
     and it.beads.map(bead => bead.is_inside) == now.beads.map(bead => bead.is_inside)
-    and (it.gauges.is_zipped or not now.gauges.is_zipped)
+    and (now.gauges.is_zipper_open or not it.gauges.is_zipper_open)
     and (it.zip.closure == 1.0 or now.zip.closure < 1.0)
   expect now.gauges.can_take_back == is_allowed
 

@@ -17,17 +17,17 @@ test "the zipper and the pump follow every press, however the frames fall betwee
   set_time_limit(2m)
   var rng = random.new(each(0..3))
   tab = open_job(:doorway)
-  var is_zipped = true, is_pumping = false
+  var is_open = false, is_pumping = false
   for _ in 0..10 {
     for _ in 0..=rng.below(4) {
       key = ["z", "z", "p", "p", "p", "r"][rng.below(6)]
       tab.press(key)
-      is_pumping = key == "p" and is_zipped and not is_pumping
-      is_zipped = if key == "z" { not is_zipped } else { is_zipped or key == "r" }
+      is_pumping = key == "p" and not is_open and not is_pumping
+      is_open = if key == "z" { not is_open } else { is_open and key != "r" }
     }
 
     wait(200ms)
-    expect tab.is_visible("Open the zipper") == is_zipped
+    expect tab.is_visible("Open the zipper") == not is_open
     expect tab.is_visible("Open the valve") == is_pumping
   }
 }

@@ -74,7 +74,7 @@ pub fn Attempt.obey(edit self, order: Order) {
 
   // No order puts a bead in or out, and only the zipper's stops it from closing.
   claim every i, bead in old @room.bag.beads { @room.bag.beads[i].is_inside == bead.is_inside }
-  claim order is :toggle_zipper or @room.zip.is_closing or not old @room.zip.is_closing
+  claim order is :toggle_zipper or old @room.zip.is_open or not @room.zip.is_open
 
   // The room is kept whenever the hand closes, and at no other time.
   claim if old @room.palm() is none and @room.palm() is not none {
@@ -104,14 +104,18 @@ pub fn Attempt.obey(edit self, order: Order) {
     :let_go => @room.let_go()
     :toggle_hand(pointer) => if @room.palm() is none { @press(pointer) } else { @room.let_go() }
     :toggle_pump => @room.set_pumping(not @room.air.is_pumping)
-    :toggle_zipper => @room.set_zipped(not @room.zip.is_closing)
+    :toggle_zipper => if @room.zip.is_open {
+      @room.start_closing_zipper()
+    } else {
+      @room.open_zipper()
+    }
     :take_back => @take_back()
   }
 }
 
 fn Attempt.press(edit self, pointer: Vector) {
   if @room.palm() is none { @before_grab = @room }
-  @room.press(pointer)
+  @room.hold_at(pointer)
 }
 
 pub fn Attempt.can_take_back(self) -> Bool {
@@ -119,7 +123,7 @@ pub fn Attempt.can_take_back(self) -> Bool {
   claim result
     == (@before_grab is some(earlier)
       and (earlier.zip.is_shut() or not @room.zip.is_shut())
-      and (earlier.zip.is_closing or not @room.zip.is_closing)
+      and (@room.zip.is_open or not earlier.zip.is_open)
       and every i, bead in @room.bag.beads { earlier.bag.beads[i].is_inside == bead.is_inside })
 
   @before_grab is some(earlier) and @room.can_return_to(earlier)

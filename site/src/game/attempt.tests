@@ -505,7 +505,7 @@ test "with no bead in or out, a grab is taken back unless that would open the zi
 }
 
 fn Attempt.set_zipper(edit self, state: Str) {
-  if @room.zip.is_closing { @obey(:toggle_zipper) }
+  if not @room.zip.is_open { @obey(:toggle_zipper) }
   if state != "open" { @obey(:toggle_zipper) }
   @wait(if state == "shut" { 0.7 } else { 0.2 })
 }

@@ -15,7 +15,7 @@ pub type Check =
   | holds_at_least(beads: Int)
   | has_spilled_into(Area, least: Int, most: Int)
   | is_locked
-  | is_zipped
+  | is_zipper_shut
   | is_let_go
 
 pub fn Check.is_met(self, room: World) -> Bool {
@@ -32,7 +32,7 @@ pub fn Check.is_met(self, room: World) -> Bool {
     :holds_at_least(beads) => room.bag.inside_count() >= beads
     :has_spilled_into(place, least, most) => least <= spilled_into(room, place) <= most
     :is_locked => room.air.vacuum == 1.0 and room.bag.inside_count() >= fewest_beads_to_lock
-    :is_zipped => room.bag.is_zipped
+    :is_zipper_shut => room.bag.is_shut
     :is_let_go => room.palm() is none
   }
 }

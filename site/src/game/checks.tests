@@ -50,10 +50,10 @@ test "spilled beads count against the sofa, and for the place where they lie" {
   var room = settled()
   expect Check.holds_at_least(500).is_met(room) and spilled_into(room, whole_room) == 0
 
-  room.set_zipped(false)
+  room.open_zipper()
   run(edit room, 90)
   spilled = room.bag.spilled_count()
-  expect spilled > 0 and not Check.is_zipped.is_met(room)
+  expect spilled > 0 and not Check.is_zipper_shut.is_met(room)
   expect Check.holds_at_least(500 - spilled).is_met(room)
   expect not Check.holds_at_least(501 - spilled).is_met(room)
   expect spilled_into(room, whole_room) == spilled

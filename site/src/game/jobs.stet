@@ -80,7 +80,7 @@ pub fn Job.checklist(self) -> List<Item> {
         :has_spilled_into(carton, fewest_lent, most_lent),
       ),
       item("At least 200 beads inside", :holds_at_least(200)),
-      item("Zipped up", :is_zipped),
+      item("Zipped up", :is_zipper_shut),
     ]
     :free_play => []
   }

@@ -40,14 +40,14 @@ pub type World {
   pub readonly refusals: Int = 0,
 }
   // The bag is sealed just when its zipper is drawn shut, and its mouth is where the zipper is.
-  claim @bag.is_zipped == @zip.is_shut()
+  claim @bag.is_shut == @zip.is_shut()
   claim @bag.mouth.first_knot == @zip.first_knot - 1 and @bag.mouth.last_knot == @zip.last_knot + 1
   // An open bag holds no vacuum.
-  claim @zip.is_closing or (not @zip.is_shut() and @air == Air {})
+  claim if @zip.is_open { not @zip.is_shut() and @air == Air {} }
   claim 0.0 <= @air.vacuum <= 1.0
   // Nothing that can be done in a room makes or loses a bead, and only unzipping unseals the bag.
   claim every method { @bag.starting_count == old @bag.starting_count }
-  claim every method except [set_zipped] { stays_sealed(old @bag, @bag) }
+  claim every method except [open_zipper] { stays_sealed(old @bag, @bag) }
 
 pub fn World.new(walls: [Wall], bag_at: Vector, bead_count: Int, contents: [Placed] = []) -> World {
   claim not result.bag.was_ever_opened and result.bag.starting_count == bead_count
@@ -74,7 +74,7 @@ fn World.knot_places(self) -> List<Vector> { positions(@bodies[..@first_bead()])
 fn World.bead_places(self) -> List<Vector> { positions(@bodies[@first_bead()..@after_beads()]) }
 
 // Closes the hand at this point, or draws it there if it's already closed.
-pub fn World.press(edit self, pointer: Vector) {
+pub fn World.hold_at(edit self, pointer: Vector) {
   @pointer = pointer
   if @closed_hand is none {
     spot = @spot_to_grip(pointer)
@@ -142,25 +142,27 @@ pub fn World.is_stirring(self) -> Bool { @trail.is_stirring(@presses()) }
 
 // When the pump stops, the valve opens. An unzipped bag can't be pumped.
 pub fn World.set_pumping(edit self, is_pumping: Bool) {
-  @air.is_pumping = is_pumping and @zip.is_closing
+  @air.is_pumping = is_pumping and not @zip.is_open
 }
 
-pub fn World.set_zipped(edit self, is_zipped: Bool) {
-  claim @zip.is_closing == is_zipped
-  claim if is_zipped { identical(@bag, old @bag) } else { not @bag.is_zipped }
+pub fn World.open_zipper(edit self) {
+  claim @zip.is_open and not @bag.is_shut
 
-  if is_zipped {
-    @zip.is_closing = true
-  } else {
-    @zip.open()
-    @bag.set_zipped(false)
-    @air = Air {}
-  }
+  @zip.open()
+  @bag.set_shut(false)
+  @air = Air {}
+}
+
+// The bag isn't shut until the zipper has run all the way, some ticks later.
+pub fn World.start_closing_zipper(edit self) {
+  claim not @zip.is_open and identical(@bag, old @bag)
+
+  @zip.is_open = false
 }
 
 // Going back mustn't reopen a zipper that's only closing, either.
 pub fn World.can_return_to(self, earlier: World) -> Bool {
-  @bag.can_return_to(earlier.bag) and (earlier.zip.is_closing or not @zip.is_closing)
+  @bag.can_return_to(earlier.bag) and (@zip.is_open or not earlier.zip.is_open)
 }
 
 pub fn World.return_to(edit self, earlier: World) {
@@ -197,7 +199,7 @@ pub fn World.tick(edit self) {
   }
 
   // No refusal holds up the zipper.
-  claim if old @zip.is_closing {
+  claim if not old @zip.is_open {
     identical(@zip.closure, min(old @zip.closure + tick_time / 0.6, 1.0))
   }
 
@@ -211,7 +213,7 @@ pub fn World.tick(edit self) {
 
   @trail.add(@bead_places())
   @zip.pass(tick_time)
-  @bag.set_zipped(@zip.is_shut())
+  @bag.set_shut(@zip.is_shut())
 }
 
 spec fn passes_only_by_mouth(before: Bag, after: Bag) -> Bool {

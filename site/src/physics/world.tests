@@ -40,7 +40,7 @@ pub fn spill_all_but(edit world: World, kept: Int, x: F64 = 1460.0) {
   knots = copy world.bag.cover
   middle = (knots[0] + knots[knots.size / 2]) / 2.0
   way_out = knots[(world.zip.first_knot + world.zip.last_knot) / 2] - middle
-  world.bag.set_zipped(false)
+  world.bag.set_shut(false)
   for i in 0..world.bag.beads.size - kept {
     stacked = at(x - 14.0 * F64(i / 12), 495.0 - 14.0 * F64(i % 12))
     for place in [middle, middle + way_out * 1.5, stacked] {
@@ -52,7 +52,7 @@ pub fn spill_all_but(edit world: World, kept: Int, x: F64 = 1460.0) {
     }
   }
 
-  world.bag.set_zipped(true)
+  world.bag.set_shut(true)
   expect world.bag.inside_count() == kept
 }
 
@@ -131,7 +131,7 @@ test "a sofa in the air falls on at once after a refused tick" {
 fn World.drag(edit self, from: Vector, to: Vector, seconds: F64) {
   ticks = (seconds * F64(ticks_a_second)).to_int_clamped()
   for done in 0..=ticks {
-    @press(from + (to - from) * (F64(done) / F64(ticks)))
+    @hold_at(from + (to - from) * (F64(done) / F64(ticks)))
     @tick()
   }
 }
@@ -336,7 +336,7 @@ test "soft or pumped, a still bag has no forces but pressing, the links' pull an
 // has nothing moving. So this kneads the same beads twice, in a cover that's held still.
 test "the pump can't reach the beads except by moving the cover" {
   var soft = settled_world()
-  soft.press(at(600.0, 540.0))
+  soft.hold_at(at(600.0, 540.0))
   var pumped = copy soft
   pumped.air = Air { is_pumping: true, vacuum: each(0.3, 1.0) }
   before = soft.bag
@@ -349,7 +349,7 @@ test "the pump can't reach the beads except by moving the cover" {
 fn World.knead_in_held_cover(edit self) {
   var snags = Snags()
   snags.catch_near(@bag.cover, @bag.cover)
-  @press(at(700.0, 560.0))
+  @hold_at(at(700.0, 560.0))
   for _ in 0..30 { expect @try_steps(copy @neighbors, snags) }
 }
 
@@ -374,14 +374,14 @@ test "the forces within a tumbling bag can't push it along or turn it" {
 
 // Opens the zipper, and hoists the other end of the bag.
 fn World.pour(edit self, seconds: F64) {
-  @set_zipped(false)
+  @open_zipper()
   @drag(@tip(at(-1.0, 0.0)), at(600.0, -50.0), seconds)
 }
 
 test "beads pour from an open zipper, and stop when it's closed" {
   var world = settled_world()
   world.pour(2.0)
-  world.set_zipped(true)
+  world.start_closing_zipper()
   world.run(1.0)
   spilled = world.bag.spilled_count()
   expect 10 < spilled < 490 and world.bag.inside_count() == 500 - spilled
@@ -392,26 +392,26 @@ test "beads pour from an open zipper, and stop when it's closed" {
 
 test "spilled beads can be scooped back in" {
   var world = settled_world()
-  world.set_zipped(false)
+  world.open_zipper()
   world.run(3.0)
   spilled = world.bag.spilled_count()
   mouth = world.bag.cover[(world.zip.first_knot + world.zip.last_knot) / 2]
   world.drag(at(mouth.x + 100.0, 590.0), mouth + at(60.0, -30.0), 0.5)
   world.drag(mouth + at(60.0, -30.0), mouth - at(100.0, 0.0), 0.7)
   world.let_go()
-  world.set_zipped(true)
+  world.start_closing_zipper()
   world.run(1.0)
-  expect world.bag.is_zipped and world.bag.spilled_count() < spilled - 5
+  expect world.bag.is_shut and world.bag.spilled_count() < spilled - 5
 }
 
 test "unzipping lets the air in, and the pump won't start until it's zipped" {
   var world = settled_world()
   world.pump_out()
-  world.set_zipped(false)
+  world.open_zipper()
   world.pump_out()
   expect world.air == Air {} and world.refusals == 0
 
-  world.set_zipped(true)
+  world.start_closing_zipper()
   world.pump_out()
   expect world.air.vacuum == 1.0 and world.refusals == 0
 }
@@ -457,10 +457,10 @@ fn World.do_something_rough(edit self, edit rng: random.Rng, may_unzip: Bool) {
   if rng.chance(0.4) { @let_go() }
   match rng.below(10) {
     0 => @set_pumping(not @air.is_pumping)
-    1 | 2 if may_unzip => @set_zipped(not @zip.is_closing)
-    3 => @press(@placed()[rng.below(Thing.all.size)].position)
-    4 | 5 => @press(on_cover)
-    else => @press(anywhere)
+    1 | 2 if may_unzip => if @zip.is_open { @start_closing_zipper() } else { @open_zipper() }
+    3 => @hold_at(@placed()[rng.below(Thing.all.size)].position)
+    4 | 5 => @hold_at(on_cover)
+    else => @hold_at(anywhere)
   }
 }
 
@@ -546,8 +546,8 @@ fn World.begin_strain(edit self, strain: Strain) {
   match strain {
     :fist => {
       @wear_through(at(0.3, -1.0))
-      @press(at(200.0, 560.0))
-      @press(at(1000.0, 560.0))
+      @hold_at(at(200.0, 560.0))
+      @hold_at(at(1000.0, 560.0))
     }
     :pump => {
       @wear_through(at(0.0, -1.0))
@@ -555,8 +555,8 @@ fn World.begin_strain(edit self, strain: Strain) {
     }
     :own_weight => @wear_through(at(1.0, 0.0))
     :wild_hand => {
-      @press(@tip(at(0.0, -1.0)))
-      @press(at(F64.nan(), 0.0))
+      @hold_at(@tip(at(0.0, -1.0)))
+      @hold_at(at(F64.nan(), 0.0))
     }
   }
 }
@@ -629,13 +629,13 @@ test "whatever has been refused before, a tick that's lawful by itself is left a
 
 test "the zipper still shuts on time when the whole cover keeps failing" {
   var world = settled_world()
-  world.set_zipped(false)
-  world.set_zipped(true)
+  world.open_zipper()
+  world.start_closing_zipper()
   world.begin_strain(:wild_hand)
   count = world.first_bead()
   for edit knot in world.bodies[..count] { knot.kind = :ghost }
   world.run(0.65)
-  expect world.bag.is_zipped and world.refusals > 30
+  expect world.bag.is_shut and world.refusals > 30
 }
 
 test "a spilled bead that's elsewhere falls freely and lands, while the bag is refused" {
@@ -670,11 +670,11 @@ test "a bag that's played with roughly while it has a hole works free once it's 
     world.run(rng.float() * 0.8)
   }
 
-  world.set_zipped(false)
+  world.open_zipper()
   world.run(0.5)
-  world.set_zipped(true)
+  world.start_closing_zipper()
   world.run(0.7)
-  expect world.bag.is_zipped and world.refusals > 0
+  expect world.bag.is_shut and world.refusals > 0
 
   world.let_go()
   world.darn()
@@ -689,9 +689,9 @@ test "a zipper that's closed on a heap of beads still shuts" {
   world.pour(each(1.0, 1.5, 2.5))
   world.let_go()
   world.run(1.0)
-  world.set_zipped(true)
+  world.start_closing_zipper()
   world.run(0.7)
-  expect world.bag.is_zipped and world.refusals == 0
+  expect world.bag.is_shut and world.refusals == 0
 }
 
 test "beads churn while the bag is kneaded, and not while it lies still" {

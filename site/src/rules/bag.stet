@@ -14,7 +14,7 @@ pub type Bag {
   pub readonly beads: List<Bead>,
   pub readonly starting_count: Int,
   pub readonly mouth: Mouth,
-  pub readonly is_zipped: Bool = true,
+  pub readonly is_shut: Bool = true,
   pub readonly was_ever_opened: Bool = false,
 }
   // The cover never stretches beyond its limit.
@@ -24,16 +24,16 @@ pub type Bag {
   // A bead counts as inside exactly when the cover surrounds it.
   claim every bead in @beads { bead.is_inside == encloses(@cover, bead.position) }
   // Every bead stays inside until the zipper is opened.
-  claim @was_ever_opened or (@is_zipped and every bead in @beads { bead.is_inside })
+  claim @was_ever_opened or (@is_shut and every bead in @beads { bead.is_inside })
   // No bead is ever made or lost.
   claim @beads.size == @starting_count
   claim @mouth.last_knot < @cover.size
 
-// If the bag was zipped then it still is, it hasn't been opened for the first time in between, and
+// If the bag was shut then it still is, it hasn't been opened for the first time in between, and
 // every bead is on the side where it was.
 pub spec fn stays_sealed(before: Bag, after: Bag) -> Bool {
-  not before.is_zipped
-    or (after.is_zipped
+  not before.is_shut
+    or (after.is_shut
       and after.was_ever_opened == before.was_ever_opened
       and after.beads.size == before.beads.size
       and every i, bead in before.beads { after.beads[i].is_inside == bead.is_inside })
@@ -65,12 +65,12 @@ pub fn Bag.spilled_count(self) -> Int {
   @beads.count(bead => not bead.is_inside)
 }
 
-pub fn Bag.set_zipped(edit self, is_zipped: Bool) {
-  claim @is_zipped == is_zipped and @was_ever_opened == (old @was_ever_opened or not is_zipped)
+pub fn Bag.set_shut(edit self, is_shut: Bool) {
+  claim @is_shut == is_shut and @was_ever_opened == (old @was_ever_opened or not is_shut)
   claim identical(@beads, old @beads) and identical(@cover, old @cover) and @mouth == old @mouth
 
-  @is_zipped = is_zipped
-  if not is_zipped { @was_ever_opened = true }
+  @is_shut = is_shut
+  if not is_shut { @was_ever_opened = true }
 }
 
 // Moves the cover and the beads, unless that would break a rule. Returns whether they moved.
@@ -80,7 +80,7 @@ pub fn Bag.move_to(edit self, cover: [Vector], beads: [Vector]) -> Bool {
   spec keeps_limit = every link in 0..cover.size { edge_length(cover, link) <= link_limit }
   spec keeps_beads = every i, bead in old @beads {
     encloses(cover, beads[i]) == bead.is_inside
-      or (not old @is_zipped and (old @mouth).is_passed(old @cover, bead.position, cover, beads[i]))
+      or (not old @is_shut and (old @mouth).is_passed(old @cover, bead.position, cover, beads[i]))
   }
 
   claim result == (keeps_limit and not crosses_itself(cover) and keeps_beads)
@@ -94,11 +94,11 @@ pub fn Bag.move_to(edit self, cover: [Vector], beads: [Vector]) -> Bool {
     every i, bead in @beads { identical(bead.position, beads[i]) }
   }
 
-  claim @starting_count == old @starting_count and @is_zipped == old @is_zipped
+  claim @starting_count == old @starting_count and @is_shut == old @is_shut
   claim @was_ever_opened == old @was_ever_opened and @mouth == old @mouth
 
-  // Nothing gets in or out of a zipped bag, even one that has been open before.
-  claim if @is_zipped {
+  // Nothing gets in or out of a shut bag, even one that has been open before.
+  claim if @is_shut {
     every i, bead in old @beads { @beads[i].is_inside == bead.is_inside }
   }
 
@@ -120,7 +120,7 @@ pub fn Bag.move_to(edit self, cover: [Vector], beads: [Vector]) -> Bool {
 // Going back is a jump, and not a way through the mouth, so no bead may change sides by it. Nor may
 // it unzip the bag.
 pub fn Bag.can_return_to(self, earlier: Bag) -> Bool {
-  (earlier.is_zipped or not @is_zipped)
+  (earlier.is_shut or not @is_shut)
     and earlier.beads.size == @beads.size
     and @beads.size.all_below(i => earlier.beads[i].is_inside == @beads[i].is_inside)
 }
@@ -136,8 +136,7 @@ pub fn Bag.return_to(edit self, earlier: Bag) {
 
 pub spec fn Bag.is_just_like(self, other: Bag) -> Bool {
   identical((@cover, @beads), (other.cover, other.beads))
-    and (@starting_count, @mouth, @is_zipped)
-      == (other.starting_count, other.mouth, other.is_zipped)
+    and (@starting_count, @mouth, @is_shut) == (other.starting_count, other.mouth, other.is_shut)
 }
 
 // Where the links and beads now are that would break a rule if they made this move.
@@ -163,7 +162,7 @@ fn Bag.is_leak(self, bead: Bead, cover: [Vector], moved: Bead) -> Bool {
   require cover.size == @cover.size
 
   moved.is_inside != bead.is_inside
-    and (@is_zipped or not @mouth.is_passed(@cover, bead.position, cover, moved.position))
+    and (@is_shut or not @mouth.is_passed(@cover, bead.position, cover, moved.position))
 }
 
 // A length that isn't a number counts as too long.

@@ -32,14 +32,14 @@ test "a zipped bag lets no bead out, whether the bead or the cover moves" {
 test "a spilled bead can go back in only while the zipper is open" {
   var bag = bag_of_two()
   (spilled, returned) = ([at(2.0, 2.0), at(9.0, 6.0)], [at(2.0, 2.0), at(7.0, 6.0)])
-  bag.set_zipped(false)
+  bag.set_shut(false)
   expect bag.move_to(square(8.0), spilled)
   expect (bag.inside_count(), bag.spilled_count()) == (1, 1)
 
-  bag.set_zipped(true)
+  bag.set_shut(true)
   expect not bag.move_to(square(8.0), returned)
 
-  bag.set_zipped(false)
+  bag.set_shut(false)
   expect bag.move_to(square(8.0), returned)
   expect (bag.inside_count(), bag.spilled_count()) == (2, 0)
 }
@@ -54,14 +54,14 @@ test "the cover can't be twisted, even with every bead still inside it" {
 
 test "an open bag lets a bead through its mouth, and through none of its other sides" {
   var bag = bag_of_two()
-  bag.set_zipped(false)
+  bag.set_shut(false)
   outside = each(at(9.0, 6.0), at(6.0, 9.0), at(6.0, -1.0), at(-1.0, 6.0), at(9.0, 9.5))
   expect bag.move_to(square(8.0), [at(2.0, 2.0), outside]) == (outside == at(9.0, 6.0))
 }
 
 test "a spilled bead can't get back in through the cloth" {
   var bag = bag_of_two()
-  bag.set_zipped(false)
+  bag.set_shut(false)
   expect bag.move_to(square(8.0), [at(2.0, 2.0), at(9.0, 6.0)])
   expect bag.move_to(square(8.0), [at(2.0, 2.0), at(6.0, 12.0)])
   expect not bag.move_to(square(8.0), [at(2.0, 2.0), at(6.0, 7.0)])
@@ -69,7 +69,7 @@ test "a spilled bead can't get back in through the cloth" {
 
 test "an open bag that's pulled away leaves a bead behind only through its mouth" {
   var bag = bag_of_two()
-  bag.set_zipped(false)
+  bag.set_shut(false)
   shift = each(at(-3.0, 0.0), at(3.0, 0.0), at(0.0, -3.0), at(0.0, 3.0))
   cover = square(8.0).map(knot => knot + shift)
   expect bag.move_to(cover, [at(2.0, 2.0), at(6.0, 6.0)]) == (shift == at(-3.0, 0.0))
