@@ -1,10 +1,11 @@
 import site
 import widgets/tabs
 import widgets/toasts
-import ./clipboard { Checklist, JobTabs }
+import ./checklist { Checklist }
 import ./controls { Beads, Pump }
 import ./hall_bar { HallBar }
 import ./help { BuildingHints, Hints, KeysButton, run_shortcut }
+import ./job_tabs { JobTabs }
 import ./play
 import ./settings { Settings }
 import ./sharing { BrowserCopier, Copier }

@@ -32,7 +32,7 @@ pub fn change_to(changed: Hall) {
   save(next)
 }
 
-pub fn take_back() {
+pub fn undo() {
   var next = copy @kept.value
   if @history.undo(edit next) { save(next) }
 }

@@ -1,6 +1,5 @@
 // The picture of the room.
 import browser
-import ./clipboard { Stamp }
 import ./double_clicks
 import ./engine { Scene }
 import ./game/assignments { Assignment }
@@ -14,6 +13,7 @@ import ./play
 import ./pointing
 import ./settings
 import ./speaker
+import ./stamp { Stamp }
 
 // The canvases have this many pixels for each unit of the room, whatever size they're shown at.
 const sharpness = 1.25

@@ -65,7 +65,7 @@ pub view Toolbox() {
         />
         "Must be locked"
       </label>
-      <button disabled={not my_hall.can_undo} on.click={my_hall.take_back()}>
+      <button disabled={not my_hall.can_undo} on.click={my_hall.undo()}>
         <Icon name={icons.undo_2}/>"Undo"
       </button>
     </footer>

@@ -33,7 +33,7 @@ export async function lookOnceStill(page) {
   assert.fail("the picture never came to rest");
 }
 
-// A fiftieth may differ, since the sofa blinks and a few beads may creep.
+// A fiftieth may differ, since a few beads may creep.
 export async function expectPicture(page, before, where) {
   const share = change(before, await look(page));
   assert.ok(share < 0.02, `${where}: a canvas differs by ${Math.round(share * 100)}% of what it had`);
