@@ -1,6 +1,5 @@
 // The picture of the room.
 import browser
-import ./double_clicks
 import ./engine { Scene }
 import ./game/assignments { Assignment }
 import ./game/rooms { height, width }
@@ -14,6 +13,7 @@ import ./pointing
 import ./settings
 import ./speaker
 import ./stamp { Stamp }
+import ./viewport { Viewport }
 
 // The canvases have this many pixels for each unit of the room, whatever size they're shown at.
 const sharpness = 1.25
@@ -32,7 +32,7 @@ pub fn pen_for(canvas: HTMLCanvasElement) -> Pen? {
 
 fn animate(canvas: HTMLCanvasElement) {
   await play.run(
-    () => pointing.pointer,
+    () => pointing.hand.pointer,
     scene => {
       pointing.follow(scene)
       if pen_for(canvas) is some(pen) { draw(pen, scene) }
@@ -43,34 +43,25 @@ fn animate(canvas: HTMLCanvasElement) {
 
 fn draw(pen: Pen, scene: Scene) {
   pen.clear_rect(0, 0, width, height)
-  draw_sofa(pen, scene, settings.is_cut_away, pointing.pointer)
+  draw_sofa(pen, scene, settings.is_cut_away, pointing.hand.pointer)
   for placed in scene.placed { draw_thing(pen, placed) }
   if not pointing.has_pressed { draw_invitation(pen, scene.cover, scene.seconds) }
   if scene.palm is some(palm) {
-    draw_glove(pen, palm, pointing.pointer else palm.position)
-  } else if pointing.pointer is some(pointer) {
+    draw_glove(pen, palm, pointing.hand.pointer else palm.position)
+  } else if pointing.hand.pointer is some(pointer) {
     draw_open_hand(pen, pointer, scene.spot_to_grip)
   }
 }
 
 pub view Stage(assignment: Assignment) {
   <div class="stage">
-    <div
-      id="room"
-      role="application"
-      tabindex="0"
+    <Viewport
+      steered={pointing.hand}
       aria-label="The room. The arrow keys move your hand, and Space closes or opens it."
-      on.pointerdown={pointing.press(event)}
-      on.pointermove={pointing.move(event)}
-      on.pointerup={pointing.lift(event)}
-      on.pointercancel={pointing.lift(event)}
-      on.pointerleave={pointing.leave()}
-      on.mousedown={double_clicks.keep_focus_away(event)}
-      on.contextmenu={event.prevent_default()}
       on.keydown={pointing.press_key(event)}
     >
       <Canvases assignment={assignment} key={play.attempt_number}/>
-    </div>
+    </Viewport>
     <Stamp/>
   </div>
 }

@@ -1,6 +1,5 @@
 // The picture of the player's hall while it's being built.
 import browser
-import ./double_clicks
 import ./drafting
 import ./engine
 import ./hall/pieces { pieces_of }
@@ -12,6 +11,7 @@ import ./picture/house { draw_house }
 import ./picture/strokes { Pen }
 import ./settings
 import ./stage { canvas_height, canvas_width, pen_for }
+import ./viewport { Viewport }
 
 // What a try would start with, before anything has fallen.
 fn opening_scene(hall: Hall) -> engine.Scene {
@@ -48,27 +48,18 @@ pub view Workbench() {
   }
 
   <div class="stage">
-    <div
-      id="room"
+    <Viewport
+      steered={drafting.pencil}
       class="building"
-      role="application"
-      tabindex="0"
       aria-label="Your hall. The arrow keys move a cursor, Space starts or ends an edit, and Escape cancels it."
       on.mount={element.on_contextrestored(_ => @wipes += 1, capture: true)}
-      on.pointerdown={drafting.press(event)}
-      on.pointermove={drafting.move(event)}
-      on.pointerup={drafting.lift(event)}
-      on.pointercancel={drafting.interrupt(event)}
-      on.pointerleave={drafting.leave()}
-      on.mousedown={double_clicks.keep_focus_away(event)}
-      on.contextmenu={event.prevent_default()}
       on.keydown={drafting.press_key(event)}
       on.keyup.tab={drafting.show_cursor()}
       on.blur={drafting.lose_focus()}
     >
       <canvas class="house" width={canvas_width} height={canvas_height}></canvas>
       <canvas class="moving" width={canvas_width} height={canvas_height}></canvas>
-    </div>
+    </Viewport>
     <p class="position" role="status">
       if drafting.pending is some(change) {
         {edit_words(change)}
