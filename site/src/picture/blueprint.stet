@@ -1,7 +1,7 @@
 // Draws what lies over a hall's house while it's being built.
 import browser
 import ../engine { Scene }
-import ../game/rooms { Fixture, height, width }
+import ../game/rooms { Fixture }
 import ../hall/edits { Edit, outcome_of }
 import ../hall/grid { Spot, last_x, last_y, pitch }
 import ../hall/masonry
@@ -18,7 +18,6 @@ import ./strokes { Pen, add_box, add_circle, add_line, draw_dots, fill_with, ink
 const alarm = "#d21f1f"
 
 pub fn draw_blueprint(pen: Pen, hall: Hall, scene: Scene, is_cut_away: Bool) {
-  pen.clear_rect(0, 0, width, height)
   draw_grid(pen)
 
   // Walls may hide the rug, but not its outline.
