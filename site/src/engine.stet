@@ -6,8 +6,9 @@ import ./game/checks { spilled_into }
 import ./game/rooms { bead_count, carton }
 import ./physics/air { Air }
 import ./physics/body { Body }
+import ./physics/contact { Press }
+import ./physics/pace { ticks_a_second }
 import ./physics/things { Placed }
-import ./physics/world { Press, ticks_a_second }
 import ./physics/zipper { Zipper }
 import ./rules/bag { Bead, stays_sealed }
 import ./rules/outline { crosses_itself, edge_length, encloses }
@@ -20,8 +21,8 @@ pub data Scene {
   cover: List<Vector>,
   beads: List<Bead>,
   presses: List<Press>,
-  // This is 0 unless the beads can be seen to move.
-  churn: F64,
+  // How loud the beads are, from 0 to 1.
+  rustle: F64,
   zip: Zipper,
   placed: List<Placed>,
   palm: Body?,
@@ -80,7 +81,7 @@ export fn advance(edit engine: Engine, orders: [Order], ticks: u8, pointer: Vect
     cover: room.bag.cover,
     beads: room.bag.beads,
     presses: room.presses(),
-    churn: if room.is_stirring() { room.churn() } else { 0.0 },
+    rustle: room.rustle(),
     zip: room.zip,
     placed: room.placed(),
     palm: room.palm(),

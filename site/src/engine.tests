@@ -6,6 +6,7 @@ import random
 import ./game/jobs { Job }
 import ./hall/plan { Hall, Plan, Things, block, first_hall, some_hall, spot }
 import ./loudness { Loudness, loudness_of }
+import ./physics/world
 import ./referee { expect_fair_tick, expect_true_counts }
 import ./rules/vector { at }
 
@@ -85,19 +86,22 @@ test "rough play in every room spills beads only through the zipper" {
   session.play_roughly(12, true)
 }
 
-// `before` is the last scene before the last grab, if that hasn't been taken back.
-fn Session.expect_take_back(edit self, before: Scene?) {
+fn Session.churn(self) -> F64 { world.churn(@game.current.room) }
+
+// `before` is the scene and the churn just before the last grab, if that hasn't been taken back.
+fn Session.expect_take_back(edit self, before: (Scene, F64)?) {
   now = copy @scene
-  is_allowed = before is some(it)
+  is_allowed = before is some((it, _))
     and it.beads.map(bead => bead.is_inside) == now.beads.map(bead => bead.is_inside)
     and (now.gauges.is_zipper_open or not it.gauges.is_zipper_open)
     and (it.zip.closure == 1.0 or now.zip.closure < 1.0)
   expect now.gauges.can_take_back == is_allowed
 
   @scene = advance(edit @game, [:take_back], 0, none)
-  if before is some(it) and is_allowed {
+  if before is some((it, churn)) and is_allowed {
     expect (@scene.cover, @scene.beads, @scene.placed) == (it.cover, it.beads, it.placed)
-    expect (@scene.presses, @scene.churn, @scene.zip) == (it.presses, it.churn, it.zip)
+    expect (@scene.presses, @scene.rustle, @scene.zip) == (it.presses, it.rustle, it.zip)
+    expect @churn() == churn
     expect @scene.gauges.air == it.gauges.air and @scene.palm is none
     expect (@scene.seconds, @scene.gauges.tenths) == (now.seconds, now.gauges.tenths)
   } else {
@@ -111,10 +115,13 @@ test "rough play goes on fairly from each grab that's taken back" {
   set_time_limit(5m)
   assignment = each(Assignment.job(:free_play), Assignment.hall(pen))
   var session = Session.at(assignment, each(0..rounds))
-  var before: Scene? = none, taken_back = 0, refused = 0
+  var before: (Scene, F64)? = none, taken_back = 0, refused = 0
   for turn in 0..20 {
     orders = session.some_assault()
-    if orders[0] is :let_go or session.scene.palm is none { before = session.scene }
+    if orders[0] is :let_go or session.scene.palm is none {
+      before = (session.scene, session.churn())
+    }
+
     session.play(orders, 5 + session.rng.below(40))
     if session.rng.chance(0.3) { session.play([:toggle_pump], 10) }
     if turn > 6 and session.rng.chance(0.4) { session.play([:toggle_zipper], 20) }
@@ -261,11 +268,11 @@ test "a sofa and a ball lie still on twenty walls that are all in one place" {
 
   var session = Session.at(:hall(hall), 0)
   session.play([], 240)
-  expect session.game.current.room.churn() < 0.5
+  expect session.churn() < 0.5
   expect session.scene.placed[0].position.distance_to(at(750.0, 568.0)) < 0.1
 }
 
-fn Session.loudness(self) -> Loudness { loudness_of(@scene.gauges.air, @scene.churn) }
+fn Session.loudness(self) -> Loudness { loudness_of(@scene.gauges.air, @scene.rustle) }
 
 // The furthest that any bead has gone between two scenes.
 fn longest_move(before: Scene, after: Scene) -> F64 {

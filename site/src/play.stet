@@ -8,7 +8,7 @@ import ./game/attempt { Order }
 import ./game/jobs { Job }
 import ./hall/plan { Hall }
 import ./my_hall
-import ./physics/world { ticks_a_second }
+import ./physics/pace { ticks_a_second }
 import ./rules/vector { Vector }
 
 // A slow screen plays in slow motion rather than falling ever further behind.

@@ -60,7 +60,7 @@ pub fn follow(scene: Scene) {
   all = @voices else return
   if not settings.has_sound { return }
   (air, now) = (scene.gauges.air, all.context.current_time)
-  loudness = loudness_of(air, scene.churn)
+  loudness = loudness_of(air, scene.rustle)
   all.rustle.sound(0.16 * loudness.rustle, now)
   all.sigh.sound(0.4 * loudness.sigh, now)
   all.motor.sound(0.07 * loudness.motor, now)

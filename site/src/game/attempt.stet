@@ -1,5 +1,6 @@
 // One try at a job or a hall.
-import ../physics/world { World, ticks_a_second }
+import ../physics/pace { ticks_a_second }
+import ../physics/world { World }
 import ../rules/bag { stays_sealed }
 import ../rules/vector { Vector }
 import ./assignments { Assignment }

@@ -9,6 +9,9 @@ pub type Partner = body(Int) | wall(Int)
 // The two touch when their centers are within `reach` of each other.
 pub data Contact { body: Int, partner: Partner, reach: F64, surface: Surface, grip: Grip = Grip {} }
 
+// Two beads that are pressed together, by their numbers.
+pub data Press { first: u16, second: u16, push: F64 }
+
 // Cloth slides freely over cloth, so that a folded cover adds no stiffness of its own.
 pub const cloth_on_cloth = Surface { friction: 0.0, hardness: 0.5, deadness: 0.5 }
 

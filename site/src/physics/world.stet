@@ -4,24 +4,18 @@ import ../rules/outline { encloses }
 import ../rules/vector { Vector }
 import ./air { Air }
 import ./body { Body, are_only_pushed }
-import ./contact { press_together }
+import ./contact { Press, press_together }
 import ./cover
 import ./hand { Hand, fist_radius }
 import ./neighbors { Neighbors }
+import ./pace { steps_a_tick, tick_time }
+import ./rustle { Trail, rustle_of }
 import ./sewing
 import ./shapes { Wall }
 import ./snags { Snags }
 import ./support { Part, Supports }
 import ./things { Placed, Thing }
-import ./trail { Trail }
 import ./zipper { Zipper }
-
-pub const ticks_a_second = 60
-const tick_time = 1.0 / F64(ticks_a_second)
-const steps_a_tick = 40
-
-// Two beads that are pressed together, by their numbers.
-pub data Press { first: u16, second: u16, push: F64 }
 
 pub type World {
   pub readonly bag: Bag,
@@ -70,8 +64,9 @@ fn positions(bodies: [Body]) -> List<Vector> { bodies.map(it => it.position) }
 
 fn World.first_bead(self) -> Int { @bag.cover.size }
 fn World.after_beads(self) -> Int { @bag.cover.size + @bag.beads.size }
+fn World.beads(self) -> [Body] { @bodies[@first_bead()..@after_beads()] }
 fn World.knot_places(self) -> List<Vector> { positions(@bodies[..@first_bead()]) }
-fn World.bead_places(self) -> List<Vector> { positions(@bodies[@first_bead()..@after_beads()]) }
+fn World.bead_places(self) -> List<Vector> { positions(@beads()) }
 
 // Closes the hand at this point, or draws it there if it's already closed.
 pub fn World.hold_at(edit self, pointer: Vector) {
@@ -131,14 +126,7 @@ pub fn World.presses(self) -> List<Press> {
   })
 }
 
-// How fast touching beads are moving against each other, summed and divided by the bead count.
-pub fn World.churn(self) -> F64 {
-  beads = @bodies[@first_bead()..@after_beads()]
-  speeds = @presses().map(it => beads[it.first].velocity.distance_to(beads[it.second].velocity))
-  speeds.sum() / F64(beads.size)
-}
-
-pub fn World.is_stirring(self) -> Bool { @trail.is_stirring(@presses()) }
+pub fn World.rustle(self) -> F64 { rustle_of(@beads(), @presses(), @trail) }
 
 // When the pump stops, the valve opens. An unzipped bag can't be pumped.
 pub fn World.set_pumping(edit self, is_pumping: Bool) {

@@ -1,6 +1,8 @@
 import random
 import ../referee { crosses_itself, is_wound_around, longest_link }
 import ../rules/vector { at }
+import ./pace { ticks_a_second }
+import ./rustle { churn_of }
 import ./shapes { area }
 
 const floor = Wall { area: area(-500.0, 600.0, 1700.0, 700.0) }
@@ -73,6 +75,8 @@ pub fn run_without_sofa(edit world: World, ticks: Int) {
     }
   }
 }
+
+pub fn churn(world: World) -> F64 { churn_of(world.beads(), world.presses()) }
 
 type BeadCount = Int where 1 <= it <= 900
 
@@ -697,7 +701,7 @@ test "a zipper that's closed on a heap of beads still shuts" {
 test "beads churn while the bag is kneaded, and not while it lies still" {
   var world = settled_world()
   world.run(2.0)
-  expect world.churn() < 0.5
+  expect churn(world) < 0.5
   world.drag(at(600.0, 300.0), at(600.0, 545.0), 0.6)
-  expect world.churn() > 5.0
+  expect churn(world) > 5.0
 }
