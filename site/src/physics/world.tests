@@ -46,10 +46,10 @@ pub fn spill_all_but(edit world: World, kept: Int, x: F64 = 1460.0) {
   for i in 0..world.bag.beads.size - kept {
     stacked = at(x - 14.0 * F64(i / 12), 495.0 - 14.0 * F64(i % 12))
     for place in [middle, middle + way_out * 1.5, stacked] {
-      world.bodies[world.first_bead() + kept + i].position = place
+      world.bodies[world.knot_count() + kept + i].position = place
       expect world.bag.move_to(
         knots,
-        positions(world.bodies[world.first_bead()..world.after_beads()]),
+        positions(world.bodies[world.knot_count()..world.first_thing()]),
       )
     }
   }
@@ -60,7 +60,7 @@ pub fn spill_all_but(edit world: World, kept: Int, x: F64 = 1460.0) {
 
 // Takes away the cover and the beads in it, and lets everything else move on.
 pub fn run_without_sofa(edit world: World, ticks: Int) {
-  for i, edit it in world.bodies[..world.after_beads()] {
+  for i, edit it in world.bodies[..world.first_thing()] {
     if i < world.bag.cover.size or world.bag.beads[i - world.bag.cover.size].is_inside {
       it = Body { kind: :ghost, position: at(0.0, -1000.0 - 20.0 * F64(i)), radius: 0.0 }
     }
@@ -101,7 +101,7 @@ test "a new bag drops to the floor, slumps and lies still" {
 test "a bead that would go through the cover stays where it was, and the rest move on" {
   var world = settled_world()
   before = world.bag
-  stray = world.first_bead()
+  stray = world.knot_count()
   world.bodies[stray].position.y -= 400.0
   world.tick()
   expect world.refusals == 1 and world.bag.beads[0] == before.beads[0]
@@ -111,7 +111,7 @@ test "a bead that would go through the cover stays where it was, and the rest mo
 
 test "the world carries on after a refused tick" {
   var world = settled_world()
-  knocked = each(0, world.first_bead())
+  knocked = each(0, world.knot_count())
   world.bodies[knocked].velocity.x = F64.nan()
   world.run(1.0)
   expect world.refusals == 1 and world.bag.inside_count() == 500
@@ -120,7 +120,7 @@ test "the world carries on after a refused tick" {
 test "a sofa in the air falls on at once after a refused tick" {
   var world = World([floor], at(600.0, -400.0), 500)
   world.run(each(0.0, 0.3))
-  world.bodies[each(0, 100, world.first_bead())].velocity.x = F64.nan()
+  world.bodies[each(0, 100, world.knot_count())].velocity.x = F64.nan()
   world.tick()
   before = positions(world.bodies)
   world.tick()
@@ -494,9 +494,9 @@ fn World.tick_watching_every_step(edit self) {
   ahead.find_contacts()
   for _ in 0..steps_a_tick {
     ahead.step()
-    knots = positions(ahead.bodies[..@first_bead()])
+    knots = positions(ahead.bodies[..@knot_count()])
     expect longest_link(knots) <= 10.0 and not crosses_itself(knots)
-    for bead in ahead.bodies[@first_bead()..@after_beads()] {
+    for bead in ahead.bodies[@knot_count()..@first_thing()] {
       expect is_wound_around(knots, bead.position)
     }
   }
@@ -532,7 +532,7 @@ test "no blow breaks a rule even for a moment, whatever lies in or under the clo
 // Ordinary play isn't known to cause a refusal, so these tests make a stretch of the cloth a ghost,
 // which beads fall through. The stretch is around the knot that's furthest in a direction.
 fn World.wear_through(edit self, direction: Vector) {
-  count = @first_bead()
+  count = @knot_count()
   worn = @bag.cover.find(@bag.cover.max_by(it => it.dot(direction)) else panic("it has knots"))
   for offset in -6..=6 {
     @bodies[((worn else 0) + offset).floor_mod(count)].kind = :ghost
@@ -540,7 +540,7 @@ fn World.wear_through(edit self, direction: Vector) {
 }
 
 fn World.darn(edit self) {
-  count = @first_bead()
+  count = @knot_count()
   for edit knot in @bodies[..count] { knot.kind = :knot }
 }
 
@@ -576,7 +576,7 @@ test "play goes on while the cause of a refusal lasts, and is as good as new onc
 
   // The strain goes on causing refusals, and a ball that's dropped meanwhile loses no time.
   refusals = world.refusals
-  world.bodies[world.after_beads()].position.y -= 200.0
+  world.bodies[world.first_thing()].position.y -= 200.0
   world.run(0.7)
   expect world.placed()[0].position.y > 555.0
   world.run(2.3)
@@ -609,8 +609,8 @@ fn World.left_to_itself(self) -> World {
 
 fn World.tick_beside_free_physics(edit self) {
   var free = @left_to_itself()
-  knots = positions(free.bodies[..@first_bead()])
-  is_lawful = free.bag.move_to(knots, positions(free.bodies[@first_bead()..@after_beads()]))
+  knots = positions(free.bodies[..@knot_count()])
+  is_lawful = free.bag.move_to(knots, positions(free.bodies[@knot_count()..@first_thing()]))
   @tick()
   expect @refusals == free.refusals + if is_lawful { 0 } else { 1 }
   expect not is_lawful or @bag == free.bag
@@ -636,7 +636,7 @@ test "the zipper still shuts on time when the whole cover keeps failing" {
   world.open_zipper()
   world.start_closing_zipper()
   world.begin_strain(:wild_hand)
-  count = world.first_bead()
+  count = world.knot_count()
   for edit knot in world.bodies[..count] { knot.kind = :ghost }
   world.run(0.65)
   expect world.bag.is_shut and world.refusals > 30
@@ -650,7 +650,7 @@ test "a spilled bead that's elsewhere falls freely and lands, while the bag is r
   world.begin_strain(each(Strain.all))
   world.run(3.0)
 
-  (refusals, spilled) = (world.refusals, world.after_beads() - 1)
+  (refusals, spilled) = (world.refusals, world.first_thing() - 1)
   world.bodies[spilled].position.y -= 200.0
   var alone = copy world.bodies[spilled]
   for _ in 0..30 * steps_a_tick { alone.step() }
@@ -666,7 +666,7 @@ test "a bag that's played with roughly while it has a hole works free once it's 
   set_time_limit(2m)
   var world = cramped_room(), rng = random.new(each(3, 59))
   world.run(1.0)
-  count = world.first_bead()
+  count = world.knot_count()
   worn = rng.below(count)
   for offset in -6..=6 { world.bodies[(worn + offset).floor_mod(count)].kind = :ghost }
   for _ in 0..14 {
