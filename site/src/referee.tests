@@ -92,7 +92,7 @@ pub fn expect_fair_tick(before: Scene, after: Scene, walls: [Wall]) {
 
   for i, it in after.placed {
     expect_clear_path(before.placed[i].position, it.position, solids)
-    expect whole_room.grown_by(3.0 - it.thing.radius).has(it.position)
+    expect whole_room.grown_by(3.0 - it.thing.radius()).has(it.position)
     expect not is_wound_around(after.cover, it.position)
   }
 

@@ -2,11 +2,12 @@
 import icons { Icon }
 import ./drafting
 import ./hall/edits { Tool }
-import ./hall/plan { Plan, all_things, most_walls }
+import ./hall/plan { Plan, most_walls }
 import ./hall/words { refusal_words }
 import ./my_hall
+import ./physics/things { Thing }
 
-const tools = [Tool.wall, Tool.rug, Tool.move, Tool.remove] + all_things.map(it => Tool.thing(it))
+const tools = [Tool.wall, Tool.rug, Tool.move, Tool.remove] + Thing.all.map(it => Tool.thing(it))
 
 table label_of(tool: Tool) -> Str {
   :wall         => "Wall"

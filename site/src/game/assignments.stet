@@ -1,6 +1,6 @@
 // What can be attempted: one of moving day's jobs, or a hall that someone has built.
 import ../hall/masonry
-import ../hall/plan { Hall, all_things, box_at }
+import ../hall/plan { Hall, box_at }
 import ../physics/things { Placed }
 import ./jobs { Item, Job, let_go, locked, on_rug, riding, stuffed }
 import ./rooms { Fixture, Room }
@@ -12,9 +12,9 @@ pub fn Assignment.room(self) -> Room {
     :job(job) => job.room
     :hall(hall) => Room {
       fixtures: masonry.joined(hall.walls).map(wall => Fixture { wall, material: :plaster }),
-      sofa_at: box_at(hall.sofa).middle(),
-      contents: all_things.filter_map(thing => hall.things.spot_of(thing)
-        .map(it => Placed { thing, position: it.point() })),
+      sofa_at: box_at(hall.sofa).area().middle(),
+      contents: hall.things.placed()
+        .map(((thing, middle)) => Placed { thing, position: middle.point() }),
     }
   }
 }
@@ -25,10 +25,7 @@ pub fn Assignment.checklist(self) -> List<Item> {
     :hall(hall) => {
       var items: List<Item> = if hall.must_be_locked { [locked] } else { [] }
       items.push(on_rug(hall.rug.area()))
-      for thing in all_things {
-        if hall.things.spot_of(thing) is not none { items.push(riding(thing)) }
-      }
-
+      for (thing, _) in hall.things.placed() { items.push(riding(thing)) }
       items + [stuffed, let_go]
     }
   }

@@ -1,5 +1,6 @@
 import ../hall/plan { Plan, Things, block, first_hall, some_hall, spot }
 import ../physics/sewing { knot_radius }
+import ../physics/things { Thing }
 import ./rooms { whole_room }
 
 fn words(hall: Hall) -> List<Text> { Assignment.hall(hall).checklist().map(it => it.words) }
@@ -25,17 +26,17 @@ test "in any hall, the sofa starts in the middle of its box, and all is clear of
 ) {
   hall = some_hall(seed)
   room = Assignment.hall(hall).room().move_in()
-  (box, cover) = (box_at(hall.sofa), room.bag.cover)
+  (box, cover) = (box_at(hall.sofa).area(), room.bag.cover)
   expect ((cover[0] + cover[cover.size / 2]) / 2.0).distance_to(box.middle()) < 0.001
   for knot in cover {
     expect box.grown_by(-knot_radius).has(knot)
     expect room.walls.all(wall => wall.distance_to(knot) >= knot_radius)
   }
 
-  expect room.placed().size == all_things.count(thing => hall.things.spot_of(thing) is not none)
+  expect room.placed().size == Thing.all.count(thing => hall.things.spot_of(thing) is not none)
   for it in room.placed() {
     expect hall.things.spot_of(it.thing)?.point() == it.position
-    expect whole_room.grown_by(-it.thing.radius).has(it.position)
-    expect room.walls.all(wall => wall.distance_to(it.position) >= it.thing.radius)
+    expect whole_room.grown_by(-it.thing.radius()).has(it.position)
+    expect room.walls.all(wall => wall.distance_to(it.position) >= it.thing.radius())
   }
 }

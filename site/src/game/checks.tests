@@ -80,8 +80,8 @@ fn heaped(seed: Int) -> World {
   ]
 
   contents = Thing.all.map(thing => {
-    last_x = if is_low { right + 20.0 } else { right - thing.radius }
-    x = (rng.float() * (right + 200.0) - 100.0).clamp(24.0 + thing.radius, last_x)
+    last_x = if is_low { right + 20.0 } else { right - thing.radius() }
+    x = (rng.float() * (right + 200.0) - 100.0).clamp(24.0 + thing.radius(), last_x)
     Placed { thing, position: at(x, 280.0 - 110.0 * F64(Int(thing))) }
   })
 
@@ -97,14 +97,14 @@ data Disc { middle: Vector, radius: F64 }
 
 // The thing, and the things and spilled beads that it touches, directly or through one another.
 fn heap_around(room: World, thing: Placed) -> List<Disc> {
-  var rest = room.placed().map(it => Disc { middle: it.position, radius: it.thing.radius })
+  var rest = room.placed().map(it => Disc { middle: it.position, radius: it.thing.radius() })
   for i, bead in room.bag.beads {
     if not bead.is_inside {
       rest.push(Disc { middle: bead.position, radius: bead_radius(i) })
     }
   }
 
-  var heap: List<Disc> = [Disc { middle: thing.position, radius: thing.thing.radius }]
+  var heap: List<Disc> = [Disc { middle: thing.position, radius: thing.thing.radius() }]
   while rest.find_where(
     it => heap.any(other => it.middle.distance_to(other.middle) < it.radius + other.radius + 1.0)
   ) is some(i) {
@@ -129,7 +129,7 @@ test "a thing rides if only the sofa can be holding it up, and never unless it w
     rides = Check.carries(it.thing, whole_room).is_met(room)
     if rides { expect bare.placed()[i].position.y > it.position.y + 5.0 }
 
-    under = it.position + at(0.0, it.thing.radius)
+    under = it.position + at(0.0, it.thing.radius())
     if room.walls.any(wall => wall.distance_to(under) <= 0.0) { expect not rides }
     if heap_around(room, it).any(disc => disc.is_on_wall(room.walls, 1.0)) { continue }
     expect rides

@@ -1,4 +1,5 @@
 // The rooms that the jobs take place in.
+import ../hall/bounds { room_bounds }
 import ../physics/shapes { Area, Wall, area }
 import ../physics/things { Placed, Thing }
 import ../physics/world { World }
@@ -6,9 +7,9 @@ import ../rules/vector { Vector, at }
 
 pub const width = 1500.0
 pub const height = 840.0
-pub const floor_y = 780.0
+pub const whole_room = room_bounds.area()
+pub const floor_y = whole_room.bottom
 pub const landing_y = 510.0
-pub const whole_room = area(24.0, 24.0, width - 24.0, floor_y)
 pub const bead_count = 500
 
 pub type Material = plaster | plank | rainbow | cardboard
@@ -40,7 +41,7 @@ fn shelf(left: F64, right: F64, top: F64) -> Fixture {
 fn cardboard(box: Area) -> Fixture { Fixture { wall: Wall { area: box }, material: :cardboard } }
 
 fn resting(thing: Thing, x: F64, surface_y: F64) -> Placed {
-  Placed { thing, position: at(x, surface_y - thing.radius) }
+  Placed { thing, position: at(x, surface_y - thing.radius()) }
 }
 
 // A new sofa is dropped from just above the floor.

@@ -80,7 +80,7 @@ test "in any hall, a click with Move changes nothing, and a drag keeps every pie
   expect after.size == before.size
   expect List.filled_by(before.size, i => before[i] != after[i]).count(it => it) <= 1
   for i, piece in before {
-    expect piece.bounds().width() == after[i].bounds().width()
-    expect piece.bounds().height() == after[i].bounds().height()
+    expect piece.area().width() == after[i].area().width()
+    expect piece.area().height() == after[i].area().height()
   }
 }

@@ -1,7 +1,8 @@
 // The places that a hall is built on. They're whole numbers, so its rules have no rounding in them.
 import json { Json }
-import ../physics/shapes { Area, area }
+import ../physics/shapes { Area }
 import ../rules/vector { Vector, at }
+import ./bounds { Bounds }
 
 pub const pitch = 30
 pub const last_x = 1500
@@ -40,7 +41,11 @@ pub fn Block.between(from: Spot, to: Spot) -> Block? {
   }
 }
 
-pub fn Block.area(self) -> Area { area(F64(@left), F64(@top), F64(@right), F64(@bottom)) }
+pub fn Block.bounds(self) -> Bounds {
+  Bounds { left: @left, top: @top, right: @right, bottom: @bottom }
+}
+
+pub fn Block.area(self) -> Area { @bounds().area() }
 
 test "a place snaps to the nearest multiple of 30, halves upward, and stays on the grid" {
   expect Spot.near(at(914.0, 436.0)) == Spot { x: 900, y: 450 }

@@ -1,9 +1,9 @@
 // The parts of a hall that can be pointed at, each with its place.
-import ../physics/shapes { Area, area }
+import ../physics/shapes { Area }
 import ../physics/things { Thing }
 import ../rules/vector { Vector, at }
 import ./grid { Block, Spot, last_x, last_y, snap }
-import ./plan { Plan, all_things, box_at }
+import ./plan { Plan, box_at, square_around }
 
 pub type Piece = wall(Block) | rug(Block) | sofa(corner: Spot) | thing(Thing, middle: Spot)
 
@@ -11,26 +11,24 @@ pub type Piece = wall(Block) | rug(Block) | sofa(corner: Spot) | thing(Thing, mi
 const reach = 20.0
 
 pub fn pieces_of(plan: Plan) -> List<Piece> {
-  things =
-    all_things.filter_map(thing => plan.things.spot_of(thing).map(it => Piece.thing(thing, it)))
+  things = plan.things.placed().map(((thing, middle)) => Piece.thing(thing, middle))
   plan.walls.map(it => Piece.wall(it)) + [Piece.sofa(plan.sofa), Piece.rug(plan.rug)] + things
 }
 
-pub fn Piece.bounds(self) -> Area {
+pub fn Piece.area(self) -> Area {
   match self {
     :wall(block) | :rug(block) => block.area()
-    :sofa(corner) => box_at(corner)
-    :thing(thing, middle) =>
-      area(F64(middle.x), F64(middle.y), F64(middle.x), F64(middle.y)).grown_by(thing.radius)
+    :sofa(corner) => box_at(corner).area()
+    :thing(thing, middle) => square_around(thing, middle).area()
   }
 }
 
-fn Piece.size(self) -> F64 { @bounds().width() * @bounds().height() }
+fn Piece.size(self) -> F64 { @area().width() * @area().height() }
 
 fn Piece.gap_to(self, point: Vector) -> F64 {
   match self {
-    :thing(thing, middle) => max(0.0, middle.point().distance_to(point) - thing.radius)
-    else => @bounds().nearest_to(point).distance_to(point)
+    :thing(thing, middle) => max(0.0, middle.point().distance_to(point) - thing.radius())
+    else => @area().nearest_to(point).distance_to(point)
   }
 }
 

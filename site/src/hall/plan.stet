@@ -1,15 +1,13 @@
 // A hall, and the rules that every hall keeps.
 import json { Json }
-import ../physics/shapes { Area, area }
 import ../physics/things { Thing }
+import ./bounds { Bounds, is_shorter }
 import ./clearance { has_room_for, keeps_rules }
 import ./grid { Block, Spot }
 
 pub const most_walls = 20
-pub const box_width = 420
-pub const box_height = 270
-
-const room_inside = Bounds { left: 24, top: 24, right: 1476, bottom: 780 }
+const box_width = 420
+const box_height = 270
 
 // Where the middle of each heavy thing is, if it has been placed.
 pub data Things is Json {
@@ -18,9 +16,6 @@ pub data Things is Json {
   kettlebell: Spot? = none,
   cat: Spot? = none,
 }
-
-// In the order of Cargo's checklist.
-pub const all_things: List<Thing> = [:bowling_ball, :pumpkin, :kettlebell, :cat]
 
 // A plan may break the rules. `sofa` is the top left corner of the sofa's box.
 pub data Plan is Json {
@@ -69,8 +64,28 @@ pub fn Things.put(edit self, thing: Thing, spot: Spot?) {
   }
 }
 
-pub fn box_at(corner: Spot) -> Area {
-  area(F64(corner.x), F64(corner.y), F64(corner.x + box_width), F64(corner.y + box_height))
+pub fn Things.placed(self) -> List<(Thing, Spot)> {
+  Thing.all.filter_map(thing => @spot_of(thing).map(middle => (thing, middle)))
+}
+
+pub fn box_at(corner: Spot) -> Bounds {
+  Bounds {
+    left: corner.x,
+    top: corner.y,
+    right: corner.x + box_width,
+    bottom: corner.y + box_height,
+  }
+}
+
+// The square that a thing's circle fits in.
+pub fn square_around(thing: Thing, middle: Spot) -> Bounds {
+  radius = thing.whole_radius
+  Bounds {
+    left: middle.x - radius,
+    top: middle.y - radius,
+    right: middle.x + radius,
+    bottom: middle.y + radius,
+  }
 }
 
 // Compare halls with this. `==` also goes by the order in which their walls were drawn.
@@ -86,78 +101,34 @@ pub fn Plan.fault(self) -> Fault? {
   claim (result is none) == keeps_rules(self)
 
   if @walls.size > most_walls { return :too_many_walls }
-  box = @box()
+  box = box_at(@sofa)
   if not box.is_in_room() { return :box_outside }
-  if @walls.any(wall => box.overlaps(bounds_of(wall))) { return :box_in_wall }
-  for thing in all_things {
+  if @walls.any(wall => box.overlaps(wall.bounds())) { return :box_in_wall }
+  for thing in Thing.all {
     if @fault_of(thing) is some(fault) { return fault }
   }
 
   none
 }
 
-fn Plan.box(self) -> Bounds {
-  Bounds { left: @sofa.x, top: @sofa.y, right: @sofa.x + box_width, bottom: @sofa.y + box_height }
-}
-
 fn Plan.fault_of(self, thing: Thing) -> Fault? {
   claim (result is none) == has_room_for(self, thing)
 
   middle = try @things.spot_of(thing)
-  radius = radius_of(thing)
-  square = Bounds {
-    left: middle.x - radius,
-    top: middle.y - radius,
-    right: middle.x + radius,
-    bottom: middle.y + radius,
+  radius = thing.whole_radius
+  if not square_around(thing, middle).is_in_room() { return :thing_outside(thing) }
+  if @walls.any(wall => wall.bounds().is_nearer(middle.x, middle.y, radius)) {
+    return :thing_in_wall(thing)
   }
 
-  if not square.is_in_room() { return :thing_outside(thing) }
-  if @walls.any(wall => bounds_of(wall).is_nearer(middle, radius)) { return :thing_in_wall(thing) }
-  if @box().is_nearer(middle, radius) { return :thing_in_box(thing) }
-  for other in all_things {
+  if box_at(@sofa).is_nearer(middle.x, middle.y, radius) { return :thing_in_box(thing) }
+  for other in Thing.all {
     spot = @things.spot_of(other) else continue
     if other != thing
-        and is_shorter(spot.x - middle.x, spot.y - middle.y, radius + radius_of(other)) {
+        and is_shorter(spot.x - middle.x, spot.y - middle.y, radius + other.whole_radius) {
       return :thing_in_thing(thing, other)
     }
   }
 
   none
-}
-
-// The same as `thing.radius`, as a whole number.
-table radius_of(thing: Thing) -> Int {
-  :bowling_ball => 36
-  :pumpkin      => 52
-  :kettlebell   => 32
-  :cat          => 46
-}
-
-fn is_shorter(across: Int, down: Int, length: Int) -> Bool {
-  across * across + down * down < length * length
-}
-
-// A rectangle that may be off the grid.
-data Bounds { left: Int, top: Int, right: Int, bottom: Int }
-
-fn bounds_of(block: Block) -> Bounds {
-  Bounds { left: block.left, top: block.top, right: block.right, bottom: block.bottom }
-}
-
-fn Bounds.is_in_room(self) -> Bool {
-  room_inside.left <= @left
-    and room_inside.top <= @top
-    and @right <= room_inside.right
-    and @bottom <= room_inside.bottom
-}
-
-fn Bounds.overlaps(self, other: Bounds) -> Bool {
-  @left < other.right and other.left < @right and @top < other.bottom and other.top < @bottom
-}
-
-fn Bounds.is_nearer(self, spot: Spot, distance: Int) -> Bool {
-  across = max(@left, min(spot.x, @right)) - spot.x
-  down = max(@top, min(spot.y, @bottom)) - spot.y
-  is_shorter(across, down, distance)
 }

@@ -1,5 +1,4 @@
 import random
-import ../game/rooms { whole_room }
 
 pub fn block(left: Int, top: Int, right: Int, bottom: Int) -> Block {
   Block { left, top, right, bottom }
@@ -12,15 +11,6 @@ pub const all_rug: Hall = Plan { ..first_hall, rug: block(0, 0, 1500, 780) }
 
 fn with_wall(wall: Block) -> Plan { Plan { ..first_hall, walls: first_hall.walls + [wall] } }
 fn with_things(things: Things) -> Plan { Plan { ..first_hall, things } }
-
-expect area(
-  F64(room_inside.left),
-  F64(room_inside.top),
-  F64(room_inside.right),
-  F64(room_inside.bottom),
-) == whole_room
-
-expect Thing.all.all(thing => F64(radius_of(thing)) == thing.radius and all_things.has(thing))
 
 test "a wall may touch the box, and the box has to be in the room" {
   expect with_wall(block(510, 600, 540, 780)).fault() is none
@@ -81,7 +71,7 @@ pub fn some_hall(seed: u32) -> Hall {
     must_be_locked: rng.chance(0.5),
   }
 
-  for thing in all_things + all_things {
+  for thing in Thing.all[..] + Thing.all {
     var plan: Plan = copy hall
     plan.things.put(thing, spot(30 * rng.below(51), 30 * rng.below(27)))
     hall = Hall.of(plan) else continue

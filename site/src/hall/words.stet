@@ -1,24 +1,22 @@
 // How a hall's pieces, edits and refusals are put into words.
 import ../physics/things { Thing }
+import ./bounds { Bounds }
 import ./edits { Edit, Refusal }
-import ./grid { Block, Spot }
+import ./grid { Spot }
 import ./pieces { Piece }
-import ./plan { box_height, box_width, most_walls }
+import ./plan { box_at, most_walls }
 
 fn name_of(thing: Thing) -> Text { thing.label.lower_ascii() }
 
 pub fn spot_words(spot: Spot) -> Text { "({spot.x}, {spot.y})" }
 
-fn block_words(block: Block) -> Text {
-  "from ({block.left}, {block.top}) to ({block.right}, {block.bottom})"
-}
+fn bounds_words(it: Bounds) -> Text { "from ({it.left}, {it.top}) to ({it.right}, {it.bottom})" }
 
 pub fn piece_words(piece: Piece) -> Text {
   match piece {
-    :wall(block) => "Wall {block_words(block)}"
-    :rug(block) => "Rug {block_words(block)}"
-    :sofa(corner) =>
-      "Sofa's box from {spot_words(corner)} to ({corner.x + box_width}, {corner.y + box_height})"
+    :wall(block) => "Wall {bounds_words(block.bounds())}"
+    :rug(block) => "Rug {bounds_words(block.bounds())}"
+    :sofa(corner) => "Sofa's box {bounds_words(box_at(corner))}"
     :thing(thing, middle) => "{thing.label} at {spot_words(middle)}"
   }
 }

@@ -71,8 +71,14 @@ fn cramped_room() -> World {
     area(600.0, -300.0, 660.0, 490.0),
   ]
 
-  contents =
-    Thing.all.map(thing => Placed { thing, position: at(100.0 + 120.0 * F64(Int(thing)), 100.0) })
+  // A test in world/refusals.tests has seeds that were chosen for just this layout.
+  contents = [
+    Placed { thing: :bowling_ball, position: at(100.0, 100.0) },
+    Placed { thing: :kettlebell, position: at(220.0, 100.0) },
+    Placed { thing: :pumpkin, position: at(340.0, 100.0) },
+    Placed { thing: :cat, position: at(460.0, 100.0) },
+  ]
+
   World(walls.map(it => Wall { area: it }), at(300.0, 450.0), 500, contents: contents)
 }
 

@@ -22,7 +22,7 @@ pub fn draw_blueprint(pen: Pen, hall: Hall, scene: Scene, is_cut_away: Bool) {
 
   // Walls may hide the rug, but not its outline.
   draw_dashed_box(pen, part_in_room(hall.rug.area()), chalk)
-  draw_dashed_box(pen, box_at(hall.sofa), "#a8744f")
+  draw_dashed_box(pen, box_at(hall.sofa).area(), "#a8744f")
   draw_sofa(pen, scene, is_cut_away, none)
   for placed in scene.placed { draw_thing(pen, placed) }
 }
@@ -50,7 +50,7 @@ pub fn draw_preview(pen: Pen, hall: Hall, scene: Scene, change: Edit) {
     }
     :remove(piece) => if not is_refused {
       draw_ring(pen, piece, false)
-      draw_cross(pen, piece.bounds().middle())
+      draw_cross(pen, piece.area().middle())
     }
   }
 }
@@ -79,8 +79,8 @@ fn draw_ghost(pen: Pen, hall: Hall, scene: Scene, piece: Piece) {
 fn draw_ring(pen: Pen, piece: Piece, is_refused: Bool) {
   pen.begin_path()
   match piece {
-    :thing(thing, middle) => add_circle(pen, middle.point(), thing.radius)
-    else => add_box(pen, piece.bounds(), 0.0)
+    :thing(thing, middle) => add_circle(pen, middle.point(), thing.radius())
+    else => add_box(pen, piece.area(), 0.0)
   }
 
   if is_refused { fill_with(pen, "rgb(210 31 31 / 0.3)") }

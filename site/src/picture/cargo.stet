@@ -11,7 +11,7 @@ pub fn draw_thing(pen: Pen, placed: Placed) {
   pen.save()
   pen.translate(placed.position.x, placed.position.y)
   pen.rotate(placed.angle)
-  radius = placed.thing.radius - 1.5
+  radius = placed.thing.radius() - 1.5
   match placed.thing {
     :bowling_ball => draw_bowling_ball(pen, radius)
     :kettlebell => draw_kettlebell(pen, radius)

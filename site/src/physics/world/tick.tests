@@ -76,7 +76,7 @@ test "no blow breaks a rule even for a moment, whatever lies in or under the clo
   for _ in 0..30 {
     thing = if rng.chance(0.7) { Thing.kettlebell } else { Thing.all[rng.below(Thing.all.size)] }
     aim = world.bag.cover[rng.below(world.bag.cover.size)].x + rng.float() * 10.0 - 5.0
-    falling = Placed { thing, position: at(aim, 595.0 - world.height() - thing.radius) }
+    falling = Placed { thing, position: at(aim, 595.0 - world.height() - thing.radius()) }
     var struck = copy world
     struck.bodies.push(Body { ..falling.as_body(), velocity: at(0.0, 1000.0) })
     for _ in 0..5 { struck.tick_watching_every_step() }
