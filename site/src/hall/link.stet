@@ -9,7 +9,20 @@ import ./plan { Hall, Plan, Things }
 
 // Links that have been sent have to go on working, so a new layout needs a new mark.
 const mark = "hall="
-const first_wall_at = 21
+
+// How many letters a spot and a block take, and where each part starts. `spells` says the same in
+// plain numbers, as a check on these.
+const spot_size = 2
+const block_size = 2 * spot_size
+const switch_at = mark.size
+const sofa_at = switch_at + 1
+const rug_at = sofa_at + spot_size
+const bowling_ball_at = rug_at + block_size
+const pumpkin_at = bowling_ball_at + spot_size
+const kettlebell_at = pumpkin_at + spot_size
+const cat_at = kettlebell_at + spot_size
+const count_at = cat_at + spot_size
+const walls_at = count_at + 1
 
 type Number = Int where 0 <= it <= 51
 
@@ -20,7 +33,7 @@ fn letter(number: Number) -> u8 {
   u8(if number < 26 { Int('a') + number } else { Int('A') + number - 26 })
 }
 
-fn number_at(code: [u8], at: Size) -> Int? {
+fn read_number(code: [u8], at: Size) -> Int? {
   match try code.get(at) {
     'a'..='z' => Int(code[at]) - Int('a')
     'A'..='Z' => Int(code[at]) - Int('A') + 26
@@ -66,42 +79,41 @@ pub fn hall_in(code: [u8]) -> Hall? {
     if spells(code, hall) { result == hall }
   }
 
-  (switch, count) = (try number_at(code, 5), try number_at(code, 20))
-  if not code.starts_with(mark) or switch > 1 or code.size != first_wall_at + 4 * count {
+  (switch, count) = (try read_number(code, switch_at), try read_number(code, count_at))
+  if not code.starts_with(mark) or switch > 1 or code.size != walls_at + block_size * count {
     return none
   }
 
   var walls = List<Block>()
-  for i in 0..count { walls.push(try block_at(code, first_wall_at + 4 * i)) }
-  if not [12, 14, 16, 18].all(at => is_absent(code, at) or spot_at(code, at) is not none) {
-    return none
-  }
+  for i in 0..count { walls.push(try read_block(code, walls_at + block_size * i)) }
+  things_at = [bowling_ball_at, pumpkin_at, kettlebell_at, cat_at]
+  if not things_at.all(at => is_absent(code, at) or read_spot(code, at) is not none) { return none }
 
   Hall.of(Plan {
     walls,
-    rug: try block_at(code, 8),
-    sofa: try spot_at(code, 6),
+    rug: try read_block(code, rug_at),
+    sofa: try read_spot(code, sofa_at),
     things: Things {
-      bowling_ball: spot_at(code, 12),
-      pumpkin: spot_at(code, 14),
-      kettlebell: spot_at(code, 16),
-      cat: spot_at(code, 18),
+      bowling_ball: read_spot(code, bowling_ball_at),
+      pumpkin: read_spot(code, pumpkin_at),
+      kettlebell: read_spot(code, kettlebell_at),
+      cat: read_spot(code, cat_at),
     },
     must_be_locked: switch == 1,
   })
 }
 
 fn is_absent(code: [u8], at: Size) -> Bool {
-  number_at(code, at) == absent and number_at(code, at + 1) == absent
+  read_number(code, at) == absent and read_number(code, at + 1) == absent
 }
 
-fn spot_at(code: [u8], at: Size) -> Spot? {
-  (x, y) = (try number_at(code, at), try number_at(code, at + 1))
+fn read_spot(code: [u8], at: Size) -> Spot? {
+  (x, y) = (try read_number(code, at), try read_number(code, at + 1))
   Spot { x: try Across.of(x * pitch), y: try Down.of(y * pitch) }
 }
 
-fn block_at(code: [u8], at: Size) -> Block? {
-  (from, to) = (try spot_at(code, at), try spot_at(code, at + 2))
+fn read_block(code: [u8], at: Size) -> Block? {
+  (from, to) = (try read_spot(code, at), try read_spot(code, at + spot_size))
   if from.x >= to.x or from.y >= to.y { return none }
   Block { left: from.x, top: from.y, right: to.x, bottom: to.y }
 }
