@@ -13,7 +13,7 @@ import ./cargo { draw_thing }
 import ./house { draw_brickwork }
 import ./marks { chalk, draw_dashed_box, draw_hall_rug, label_hall_rug, part_in_room }
 import ./sofa { draw_sofa }
-import ./strokes { Pen, add_box, add_circle, add_line, draw_dots, fill_with, ink, stroke_with }
+import ./strokes { Pen, add_box, add_circle, add_line, draw_dot, fill_with, ink, stroke_with }
 
 const alarm = "#d21f1f"
 
@@ -96,6 +96,6 @@ fn draw_cross(pen: Pen, middle: Vector) {
 }
 
 pub fn draw_cursor(pen: Pen, spot: Spot) {
-  draw_dots(pen, spot.point(), [Vector {}], 10.0, ink)
-  draw_dots(pen, spot.point(), [Vector {}], 6.5, "#ffd84d")
+  draw_dot(pen, spot.point(), 10.0, ink)
+  draw_dot(pen, spot.point(), 6.5, "#ffd84d")
 }

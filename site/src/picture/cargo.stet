@@ -4,7 +4,7 @@ import math { pi }
 import ../physics/things { Placed }
 import ../rules/vector { Vector, at }
 import ./strokes {
-  Pen, add_circle, add_curve, add_line, draw_dots, fill_with, ink, stroke_with, write,
+  Pen, add_curve, add_line, draw_disc, draw_dot, draw_dots, fill_with, ink, stroke_with, write,
 }
 
 pub fn draw_thing(pen: Pen, placed: Placed) {
@@ -20,13 +20,6 @@ pub fn draw_thing(pen: Pen, placed: Placed) {
   }
 
   pen.restore()
-}
-
-fn draw_disc(pen: Pen, center: Vector, radius: F64, color: Str) {
-  pen.begin_path()
-  add_circle(pen, center, radius)
-  fill_with(pen, color)
-  stroke_with(pen, ink, 3.0)
 }
 
 fn draw_stroke(pen: Pen, points: [Vector], color: Str, width: F64) {
@@ -94,5 +87,5 @@ fn draw_cat(pen: Pen, radius: F64) {
     draw_stroke(pen, [at(x - 5.0, -3.0), at(x, 3.0), at(x + 5.0, -3.0)], ink, 2.5)
   }
 
-  draw_dots(pen, Vector {}, [at(0.0, 8.0)], 3.2, "#d9747a")
+  draw_dot(pen, at(0.0, 8.0), 3.2, "#d9747a")
 }

@@ -6,16 +6,16 @@ import ../game/assignments { Assignment }
 import ../game/jobs { Job }
 import ../physics/shapes { Area, area }
 import ../rules/vector { Vector, at }
-import ./strokes { Pen, add_box, add_line, draw_dots, fill_box, fill_with, stroke_with }
+import ./strokes { Pen, add_box, add_line, draw_dot, draw_dots, fill_box, fill_with, stroke_with }
 
 const paint = "#fbf6ea"
 const timber = "#c9a57c"
 const sky = "#b5dcee"
 
-type Piece = casement | painting | lamp | clock | boxes
+type Ornament = casement | painting | lamp | clock | boxes
 
 // A lamp hangs from its place, boxes stand on theirs, and the rest are centered.
-fn pieces(job: Job) -> List<(Piece, Vector)> {
+fn ornaments(job: Job) -> List<(Ornament, Vector)> {
   match job {
     :doorway => [
       (:casement, at(320.0, 270.0)), (:lamp, at(1090.0, 24.0)), (:painting, at(890.0, 330.0)),
@@ -48,15 +48,15 @@ fn pieces(job: Job) -> List<(Piece, Vector)> {
 }
 
 // A hall's are high up, out of the way of most of what's built.
-const hall_pieces: List<(Piece, Vector)> = [
+const hall_ornaments: List<(Ornament, Vector)> = [
   (:casement, at(320.0, 240.0)), (:lamp, at(1090.0, 24.0)), (:clock, at(1350.0, 170.0)),
 ]
 
 pub fn draw_decor(pen: Pen, assignment: Assignment) {
-  for (piece, place) in if assignment is :job(job) { pieces(job) } else { hall_pieces } {
+  for (ornament, place) in if assignment is :job(job) { ornaments(job) } else { hall_ornaments } {
     pen.save()
     pen.translate(place.x, place.y)
-    match piece {
+    match ornament {
       :casement => draw_casement(pen)
       :painting => draw_painting(pen)
       :lamp => draw_lamp(pen)
@@ -76,10 +76,10 @@ fn draw_view(pen: Pen, frame: Area, frame_color: Str, size: F64) {
   fill_with(pen, sky)
   pen.clip()
   pen.scale(size, size)
-  draw_dots(pen, at(75.0, -60.0), [Vector {}], 26.0, "#fbe9a6")
+  draw_dot(pen, at(75.0, -60.0), 26.0, "#fbe9a6")
   draw_dots(pen, at(-65.0, -50.0), [at(-24.0, 6.0), at(0.0, -4.0), at(24.0, 6.0)], 19.0, "white")
-  draw_dots(pen, at(-90.0, 230.0), [Vector {}], 190.0, "#b4d6a8")
-  draw_dots(pen, at(110.0, 260.0), [Vector {}], 200.0, "#9cc895")
+  draw_dot(pen, at(-90.0, 230.0), 190.0, "#b4d6a8")
+  draw_dot(pen, at(110.0, 260.0), 200.0, "#9cc895")
   pen.restore()
 }
 
@@ -115,15 +115,15 @@ fn draw_lamp(pen: Pen) {
   pen.fill_style = glow
   pen.fill_rect(-260, 0, 520, 390)
   fill_box(pen, area(-2.0, 0.0, 2.0, 80.0), timber)
-  draw_dots(pen, at(0.0, 124.0), [Vector {}], 15.0, "#fffdf0")
+  draw_dot(pen, at(0.0, 124.0), 15.0, "#fffdf0")
   pen.begin_path()
   pen.arc(0, 122, 50, pi, 2.0 * pi)
   fill_with(pen, "#e9c270")
 }
 
 fn draw_clock(pen: Pen) {
-  draw_dots(pen, Vector {}, [Vector {}], 48.0, timber)
-  draw_dots(pen, Vector {}, [Vector {}], 39.0, paint)
+  draw_dot(pen, Vector {}, 48.0, timber)
+  draw_dot(pen, Vector {}, 39.0, paint)
   draw_dots(
     pen,
     Vector {},
@@ -157,5 +157,5 @@ pub fn draw_open_door(pen: Pen, hinge: F64, top: F64, bottom: F64) {
     fill_box(pen, area(hinge + 12.0, panel_top, hinge + 62.0, panel_top + 44.0), "#d18d78", 3.0)
   }
 
-  draw_dots(pen, at(hinge + 73.0, top + 62.0), [Vector {}], 5.0, "#f6dc8e")
+  draw_dot(pen, at(hinge + 73.0, top + 62.0), 5.0, "#f6dc8e")
 }

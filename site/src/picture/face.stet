@@ -4,7 +4,7 @@ import math { pi }
 import ../physics/air { Air }
 import ../rules/bag { Bead }
 import ../rules/vector { Vector, at }
-import ./strokes { Pen, add_circle, draw_dots, fill_with, ink, stroke_with }
+import ./strokes { Pen, add_circle, draw_dot, fill_with, ink, stroke_with }
 
 const fewest_beads_for_a_face = 120
 
@@ -42,8 +42,8 @@ pub fn draw_face(pen: Pen, beads: [Bead], air: Air, pointer: Vector?, lid_color:
   radius = 20.0 + 5.0 * shock
   for side in [-1.0, 1.0] {
     eye = place + at(side * (radius + 2.0), -8.0)
-    draw_dots(pen, eye, [Vector {}], radius, "white")
-    draw_dots(pen, eye, [gaze + at(0.0, 2.0)], 9.0 - 4.0 * shock, ink)
+    draw_dot(pen, eye, radius, "white")
+    draw_dot(pen, eye + (gaze + at(0.0, 2.0)), 9.0 - 4.0 * shock, ink)
     draw_lid(pen, eye, radius, droop, lid_color)
     pen.begin_path()
     add_circle(pen, eye, radius)

@@ -4,10 +4,18 @@ import ../physics/body { Body }
 import ../physics/hand { fist_radius }
 import ../physics/shapes { area }
 import ../rules/vector { Vector, at }
-import ./strokes { Pen, add_circle, fill_box, fill_with, ink, stroke_with, write }
+import ./strokes {
+  Pen, add_circle, draw_disc, draw_dot, fill_box, fill_with, ink, stroke_with, write,
+}
 
 const leather = "#ffd84d"
 const cuff = "#2f6f8f"
+
+// The back of the hand, four knuckles and the thumb, each with its radius.
+const lumps = [
+  (at(0.0, 0.0), 24.0), (at(16.5, 10.0), 8.0), (at(-16.5, 10.0), 8.0), (at(6.0, 16.5), 8.0),
+  (at(-6.0, 16.5), 8.0), (at(-19.0, -5.0), 8.5),
+]
 
 pub fn draw_glove(pen: Pen, palm: Body, pointer: Vector) {
   draw_strain(pen, palm.position, pointer)
@@ -19,20 +27,8 @@ pub fn draw_glove(pen: Pen, palm: Body, pointer: Vector) {
   pen.scale(size, size)
   fill_box(pen, area(-17.0, -37.0, 17.0, -18.0), ink, 6.0)
   fill_box(pen, area(-14.5, -34.5, 14.5, -18.0), cuff, 4.0)
-  draw_lump(pen, at(0.0, 0.0), 24.0)
-  for knuckle in [at(16.5, 10.0), at(-16.5, 10.0), at(6.0, 16.5), at(-6.0, 16.5)] {
-    draw_lump(pen, knuckle, 8.0)
-  }
-
-  draw_lump(pen, at(-19.0, -5.0), 8.5)
+  for (center, radius) in lumps { draw_disc(pen, center, radius, leather, outline: 2.5) }
   pen.restore()
-}
-
-fn draw_lump(pen: Pen, center: Vector, radius: F64) {
-  pen.begin_path()
-  add_circle(pen, center, radius)
-  fill_with(pen, leather)
-  stroke_with(pen, ink, 2.5)
 }
 
 // When the hand can't keep up with the pointer, a row of dots shows where it's straining to go.
@@ -55,9 +51,7 @@ pub fn draw_open_hand(pen: Pen, pointer: Vector, spot_to_grip: Vector?) {
     stroke_with(pen, ink, 8.0)
     stroke_with(pen, leather, 4.0)
   } else {
-    pen.begin_path()
-    add_circle(pen, pointer, fist_radius)
-    fill_with(pen, "rgb(255 216 77 / 0.45)")
+    draw_dot(pen, pointer, fist_radius, "rgb(255 216 77 / 0.45)")
     stroke_with(pen, "rgb(58 42 38 / 0.5)", 2.5)
   }
 }

@@ -7,7 +7,7 @@ import ../physics/shapes { Area, area }
 import ../rules/vector { at }
 import ./decor { draw_decor, draw_open_door }
 import ./marks { draw_hall_rug, draw_marks, label_hall_rug }
-import ./strokes { Pen, add_box, add_circle, add_line, fill_box, fill_with, ink, stroke_with }
+import ./strokes { Pen, add_box, add_line, draw_disc, fill_box, fill_with, ink, stroke_with }
 
 table wallpaper(assignment: Assignment) -> Str {
   :job(:doorway)   => "#d5e5d8"
@@ -107,9 +107,7 @@ fn draw_carton(pen: Pen, box: Area) {
 
 fn draw_rainbow(pen: Pen, box: Area) {
   for band, color in ["#b4567c", "#eea64a", "#f3dc7a", "#8dbb7f", "#5f9fbd", "#8a78b8", "#fbf6ea"] {
-    pen.begin_path()
-    add_circle(pen, box.middle(), box.width() / 2.0 - 2.0 - F64(band) * 15.0)
-    fill_with(pen, color)
-    stroke_with(pen, ink, if band == 0 { 4.0 } else { 1.5 })
+    radius = box.width() / 2.0 - 2.0 - F64(band) * 15.0
+    draw_disc(pen, box.middle(), radius, color, outline: if band == 0 { 4.0 } else { 1.5 })
   }
 }

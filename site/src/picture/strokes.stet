@@ -18,6 +18,18 @@ pub fn add_box(pen: Pen, box: Area, rounding: F64) {
   pen.round_rect(box.left, box.top, box.width(), box.height(), rounding)
 }
 
+pub fn draw_dot(pen: Pen, center: Vector, radius: F64, color: Str) {
+  pen.begin_path()
+  add_circle(pen, center, radius)
+  fill_with(pen, color)
+}
+
+// A dot with an outline in ink.
+pub fn draw_disc(pen: Pen, center: Vector, radius: F64, color: Str, outline: F64 = 3.0) {
+  draw_dot(pen, center, radius, color)
+  stroke_with(pen, ink, outline)
+}
+
 pub fn draw_dots(pen: Pen, origin: Vector, offsets: [Vector], radius: F64, color: Str) {
   pen.begin_path()
   for offset in offsets { add_circle(pen, origin + offset, radius) }
