@@ -28,7 +28,7 @@ pub table Job.advice(self) -> Str {
 
 pub const living_room_rug = area(720.0, whole_room.top, whole_room.right, floor_y)
 pub const downstairs_rug = area(whole_room.left, 410.0, 760.0, floor_y)
-pub const landing_mat = area(900.0, whole_room.top, 1420.0, rooms.landing_y)
+const landing_mat = area(900.0, whole_room.top, 1420.0, rooms.landing_y)
 pub const height_mark = rooms.landing_y - 310.0
 pub const mouse_door = area(1125.0, floor_y - 54.0, 1185.0, floor_y)
 pub const over_stairwell = area(670.0, whole_room.top, 930.0, rooms.landing_y)

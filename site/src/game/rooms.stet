@@ -14,7 +14,14 @@ pub const bead_count = 500
 
 pub type Material = plaster | plank | rainbow | cardboard
 pub data Fixture { wall: Wall, material: Material }
-pub data Room { fixtures: List<Fixture>, sofa_at: Vector, contents: List<Placed> = [] }
+
+pub data Room {
+  fixtures: List<Fixture>,
+  sofa_at: Vector,
+  contents: List<Placed> = [],
+  // If one of the walls is over a doorway, the picture hangs an open door under it.
+  lintel: Area? = none,
+}
 
 pub fn Room.move_in(self) -> World {
   World((shell() + @fixtures).map(it => it.wall), @sofa_at, bead_count, contents: @contents)
@@ -47,11 +54,12 @@ fn resting(thing: Thing, x: F64, surface_y: F64) -> Placed {
 // A new sofa is dropped from just above the floor.
 fn sofa_over(x: F64, surface_y: F64) -> Vector { at(x, surface_y - 135.0) }
 
-pub const lintel = area(630.0, -100.0, 700.0, floor_y - 128.0)
+const lintel = area(630.0, -100.0, 700.0, floor_y - 128.0)
 
 pub const front_room = Room {
   fixtures: [plaster(lintel.left, lintel.top, lintel.right, lintel.bottom)],
   sofa_at: sofa_over(320.0, floor_y),
+  lintel,
 }
 
 pub const back_hall = Room {

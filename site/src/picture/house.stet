@@ -2,7 +2,7 @@
 // drawn for each frame.
 import browser
 import ../game/assignments { Assignment }
-import ../game/rooms { Fixture, floor_y, height, shell, width }
+import ../game/rooms { Fixture, Room, floor_y, height, shell, width }
 import ../physics/shapes { Area, area }
 import ../rules/vector { at }
 import ./decor { draw_decor, draw_open_door }
@@ -22,6 +22,21 @@ table wallpaper(assignment: Assignment) -> Str {
 }
 
 pub fn draw_house(pen: Pen, assignment: Assignment) {
+  draw_back_wall(pen, assignment)
+  match assignment {
+    :job(job) => {
+      draw_marks(pen, job.checklist())
+      draw_room(pen, job.room)
+    }
+    :hall(hall) => {
+      draw_hall_rug(pen, hall.rug.area())
+      draw_room(pen, assignment.room())
+      label_hall_rug(pen, hall.rug.area())
+    }
+  }
+}
+
+fn draw_back_wall(pen: Pen, assignment: Assignment) {
   fill_box(pen, area(0.0, 0.0, width, height), wallpaper(assignment))
   for stripe in 0..25 {
     left = F64(stripe) * 60.0 + 15.0
@@ -30,19 +45,12 @@ pub fn draw_house(pen: Pen, assignment: Assignment) {
 
   fill_box(pen, area(0.0, floor_y - 26.0, width, floor_y), "#fbf6ea")
   draw_decor(pen, assignment)
-  match assignment {
-    :job(job) => draw_marks(pen, job)
-    :hall(hall) => draw_hall_rug(pen, hall.rug.area())
-  }
+}
 
-  if assignment == :job(:doorway) {
-    draw_open_door(pen, rooms.lintel.right, rooms.lintel.bottom, floor_y - 12.0)
-  }
-
-  fixtures = assignment.room().fixtures
-  for fixture in fixtures { draw_furniture(pen, fixture) }
-  draw_brickwork(pen, (shell() + fixtures).filter(it => it.material == :plaster))
-  if assignment is :hall(hall) { label_hall_rug(pen, hall.rug.area()) }
+fn draw_room(pen: Pen, room: Room) {
+  if room.lintel is some(it) { draw_open_door(pen, it.right, it.bottom, floor_y - 12.0) }
+  for fixture in room.fixtures { draw_furniture(pen, fixture) }
+  draw_brickwork(pen, (shell() + room.fixtures).filter(it => it.material == :plaster))
 }
 
 // All the edges are drawn before any of the bricks, so walls that overlap look like one.

@@ -1,6 +1,6 @@
 // Draws the places that a job's checklist talks about.
 import browser
-import ../game/jobs { Job }
+import ../game/jobs { Item }
 import ../game/rooms { whole_room }
 import ../physics/shapes { Area, area }
 import ../rules/vector { Vector, at }
@@ -10,19 +10,30 @@ import ./strokes {
 
 pub const chalk = "#1b7089"
 
-pub fn draw_marks(pen: Pen, job: Job) {
-  for item in job.checklist() {
+pub fn draw_marks(pen: Pen, checklist: [Item]) {
+  for item in checklist {
     match item.check {
       :is_within(place) => draw_rug(pen, place)
-      :reaches_above(y) => draw_height_mark(pen, jobs.landing_mat, y)
+      :reaches_above(y) => draw_height_mark(pen, place_for_sofa(checklist), y)
       :spans(place) => draw_mouse_door(pen, place)
-      :carries(_, place) if job == :bridge =>
-        draw_zone(pen, area(place.left, 250.0, place.right, place.bottom), "Cat here")
+      // A thing that may ride anywhere has no place to mark.
+      :carries(thing, place) if place != whole_room =>
+        draw_zone(pen, lowest_part(place, 260.0), "{thing.label} here")
       :has_spilled_into(place, _, _) => draw_open_carton(pen, place)
       else => {}
     }
   }
 }
+
+fn place_for_sofa(checklist: [Item]) -> Area {
+  for item in checklist {
+    if item.check is :is_within(place) { return place }
+  }
+
+  whole_room
+}
+
+fn lowest_part(place: Area, height: F64) -> Area { Area { ..place, top: place.bottom - height } }
 
 fn draw_dashes(pen: Pen, from: Vector, to: Vector) {
   pen.begin_path()
@@ -55,11 +66,7 @@ fn draw_zone(pen: Pen, zone: Area, words: Str) {
 }
 
 fn draw_rug(pen: Pen, place: Area) {
-  draw_zone(
-    pen,
-    area(place.left, place.bottom - 280.0, place.right, place.bottom),
-    "Sofa goes here",
-  )
+  draw_zone(pen, lowest_part(place, 280.0), "Sofa goes here")
   draw_pile(pen, place)
 }
 
