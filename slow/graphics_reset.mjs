@@ -52,7 +52,8 @@ async function lockedSofaComesBack(page) {
   await page.mouse("mouseReleased", 320, 400);
   await page.mouse("mouseMoved", 1300, 700);
 
-  const before = await lookOnceStill(page);
+  // A locked sofa rocks, and just two looks may catch it in the same place.
+  const before = await lookOnceStill(page, [15, 4, 7]);
   for (const time of ["first", "second"]) {
     await restartGraphics(page);
     await expectPicture(page, before, `Doorway, after the ${time} reset`);

@@ -21,16 +21,24 @@ function change(before, after) {
   return Math.max(...shares);
 }
 
-export async function lookOnceStill(page) {
-  let before = await look(page);
+// The picture is still once it's the same after each of these gaps, which are in frames.
+export async function lookOnceStill(page, gaps = [15]) {
   for (let tries = 0; tries < 100; tries++) {
-    await page.frames(15);
-    const now = await look(page);
-    if (change(before, now) < 0.002) return now;
-    before = now;
+    if (await staysSame(page, gaps)) return look(page);
   }
 
   assert.fail("the picture never came to rest");
+}
+
+async function staysSame(page, gaps) {
+  const before = await look(page);
+  for (const gap of gaps) {
+    await page.frames(gap);
+    const isSame = change(before, await look(page)) < 0.002;
+    if (!isSame) return false;
+  }
+
+  return true;
 }
 
 // A fiftieth may differ, since a few beads may creep.
